@@ -1,0 +1,103 @@
+// Splits the text of a map or a task list into lines of words and quoted labels.
+import scan
+import unicode
+
+// Something wrong in a file that staff wrote.
+pub data Mistake { line: Int, message: Text }
+
+type Token = word(Text) | quoted(Text)
+
+// One line of a file, which a parser consumes from left to right.
+pub type Line { pub readonly number: Int, tokens: List<Token>, position: Size = 0 }
+
+// Returns the lines that hold more than blanks and a comment.
+pub fn lines(text: Str) -> List<Line> {
+  var found = List<Line>()
+  for index, line in text.lines() {
+    tokens = tokenize(line, index + 1)
+    if not tokens.is_empty() { found.push(Line { number: index + 1, tokens }) }
+  }
+
+  found
+}
+
+fn tokenize(text: Str, line: Int) -> List<Token> {
+  if text.char_list().any(c => c != '\t' and c.is_unsafe_to_print()) {
+    fail Mistake { line, message: "this line has a control character in it" }
+  }
+
+  var scanner = scan.new(text), tokens = List<Token>()
+  loop {
+    _ = scanner.eat_chars_while(c => c.is_space())
+    if scanner.is_at_end() or scanner.eat("#") { return tokens }
+
+    if scanner.eat("\"") {
+      tokens.push(:quoted(read_quoted(edit scanner, line)))
+    } else {
+      tokens.push(:word(scanner.eat_chars_while(c => not c.is_space() and c != '"' and c != '#')))
+    }
+  }
+}
+
+// Reads what follows an opening quote. Two quotes in a row stand for one. Runs of blanks become one
+// space, since a reader of the article couldn't tell them apart.
+fn read_quoted(edit scanner: scan.Scanner, line: Int) -> Text {
+  var text = ""
+  loop {
+    text.add(scanner.eat_until('"'))
+    if not scanner.eat("\"") { fail Mistake { line, message: "a closing quote is missing" } }
+    if not scanner.eat("\"") { break }
+    text.push('"')
+  }
+
+  tidy = unicode.trim(text).words().list().join(" ")
+  if tidy.is_empty() {
+    fail Mistake { line, message: "there's nothing between the quotes" }
+  }
+
+  tidy
+}
+
+pub fn Line.mistake(self, message: Str) -> Mistake { Mistake { line: @number, message } }
+
+// The mistake of finding the next token where something else should be.
+pub fn Line.expected(self, wanted: Str) -> Mistake {
+  @mistake(match @tokens.get(@position) {
+    some(:word(word)) => "expected {wanted}, but found `{word}`"
+    some(:quoted(text)) => "expected {wanted}, but found \"{text}\""
+    none => "expected {wanted}, but the line ends"
+  })
+}
+
+// Consumes the keyword and returns true, if it comes next.
+pub fn Line.accept(edit self, keyword: Str) -> Bool {
+  is_next = @tokens.get(@position) is some(:word(word)) and word == keyword
+  if is_next { @position += 1 }
+  is_next
+}
+
+pub fn Line.keyword(edit self, keyword: Str) {
+  if not @accept(keyword) { fail @expected("`{keyword}`") }
+}
+
+// Reads the name of a setting, a value or a task. A name is safe to use in a file's name, and has
+// no capitals, so two names can't differ only in case.
+pub fn Line.name(edit self, what: Str) -> Text {
+  some(:word(word)) = @tokens.get(@position) else fail @expected(what)
+  if not word.bytes.all(byte => byte is 'a'..='z' | '0'..='9' | '-' | '_') {
+    fail @expected("{what}, made of a-z, 0-9, - and _")
+  }
+
+  @position += 1
+  word
+}
+
+pub fn Line.quoted(edit self, what: Str) -> Text {
+  some(:quoted(text)) = @tokens.get(@position) else fail @expected("{what} in double quotes")
+  @position += 1
+  text
+}
+
+pub fn Line.end(self) {
+  if @position < @tokens.size { fail @expected("the end of the line") }
+}
