@@ -1,0 +1,190 @@
+// Reads a .map file, which describes the screens of one version. README.md gives the format.
+import ./screens { Action, Fact, Gesture, Screen, Version }
+import ./source { Line, Mistake }
+import ./wording
+
+// A `list` line, whose options are on the lines that follow it.
+data Choice { line: Int, label: Text, setting: Text, conditions: List<Fact>, has_options: Bool }
+
+type Parser {
+  screens: Map<Text, Screen> = Map(),
+  assumed: Map<Text, Text> = Map(),
+  screen_name: Text? = none,    // The screen that controls are being added to.
+  wordings: Set<Text> = Set(),  // The steps that this screen's controls give so far.
+  choice: Choice? = none,
+  // What lines refer to, with their numbers. A later line may be the one that defines it.
+  opened: List<(Int, Text)> = [],
+  tested: List<(Int, Fact)> = [],
+}
+
+pub fn parse(text: Str) -> Version {
+  var lines = source.lines(text)
+  if lines.is_empty() { fail Mistake { line: 1, message: "the map is empty" } }
+
+  var header = lines.remove(0), parser = Parser {}
+  header.keyword("version")
+  name = header.quoted("the version's name")
+  header.end()
+
+  for edit line in lines {
+    parser.read_line(edit line)
+    line.end()
+  }
+
+  parser.end_list()
+  parser.check_references()
+  start = parser.screens.keys().first() else fail header.mistake("this version has no screens")
+  Version { name, start, screens: parser.screens, assumed: parser.assumed }
+}
+
+fn Parser.read_line(edit self, edit line: Line) {
+  if line.accept("option") { return @read_option(edit line) }
+
+  @end_list()
+  if line.accept("screen") {
+    @read_screen(edit line)
+  } else if line.accept("assume") {
+    @read_assumption(edit line)
+  } else if line.accept("button") {
+    @read_button(edit line, :click)
+  } else if line.accept("menu") {
+    @read_button(edit line, :open_menu)
+  } else if line.accept("tab") {
+    @read_button(edit line, :select_tab)
+  } else if line.accept("switch") {
+    @read_switch(edit line, :turn_on, :turn_off)
+  } else if line.accept("checkbox") {
+    @read_switch(edit line, :tick, :untick)
+  } else if line.accept("list") {
+    @read_list(edit line)
+  } else {
+    fail line.expected("screen, assume, button, menu, tab, switch, checkbox, list or option")
+  }
+}
+
+// screen "NAME" [for admins]
+fn Parser.read_screen(edit self, edit line: Line) {
+  name = line.quoted("the screen's name")
+  if @screens.has(name) { fail line.mistake("there's already a screen \"{name}\"") }
+
+  is_for_admins = line.accept("for")
+  if is_for_admins { line.keyword("admins") }
+  @screens[name] = Screen { is_for_admins }
+  @screen_name = name
+  @wordings = Set()
+}
+
+// assume SETTING is VALUE
+fn Parser.read_assumption(edit self, edit line: Line) {
+  fact = read_fact(edit line, "is")
+  if @assumed.has(fact.setting) { fail line.mistake("`{fact.setting}` is already assumed") }
+  @assumed[fact.setting] = fact.value
+}
+
+// button "LABEL" [sets SETTING to VALUE] [saves] [opens "SCREEN"] [when …]
+fn Parser.read_button(edit self, edit line: Line, gesture: Gesture) {
+  var action = Action { label: line.quoted("the control's label"), gesture }
+  if line.accept("sets") { action.sets = read_fact(edit line, "to") }
+  action.saves = line.accept("saves")
+  if line.accept("opens") {
+    target = line.quoted("a screen's name")
+    @opened.push((line.number, target))
+    action.opens = target
+  }
+
+  action.conditions = @read_conditions(edit line)
+  @add(line, action)
+}
+
+// switch "LABEL" sets SETTING [to VALUE otherwise VALUE] [when …]
+fn Parser.read_switch(edit self, edit line: Line, on_gesture: Gesture, off_gesture: Gesture) {
+  label = line.quoted("the control's label")
+  line.keyword("sets")
+  setting = line.name("a setting")
+  var on = Fact { setting, value: "on" }, off = Fact { setting, value: "off" }
+  if line.accept("to") {
+    on.value = line.name("a value")
+    line.keyword("otherwise")
+    off.value = line.name("a value")
+    if on == off { fail line.mistake("the two positions need different values") }
+  }
+
+  conditions = @read_conditions(edit line)
+  @add(line, Action { label, gesture: on_gesture, conditions, sets: on })
+  @add(line, Action { label, gesture: off_gesture, conditions, sets: off })
+}
+
+// list "LABEL" sets SETTING [when …]
+fn Parser.read_list(edit self, edit line: Line) {
+  label = line.quoted("the control's label")
+  line.keyword("sets")
+  setting = line.name("a setting")
+  conditions = @read_conditions(edit line)
+  @choice = Choice { line: line.number, label, setting, conditions, has_options: false }
+}
+
+// option "LABEL" means VALUE [when …]
+fn Parser.read_option(edit self, edit line: Line) {
+  var choice = @choice.take() else fail line.mistake("an option has to follow a `list` line")
+  gesture = Gesture.choose(line.quoted("the option's label"))
+  line.keyword("means")
+  sets = Fact { setting: choice.setting, value: line.name("a value") }
+  conditions = choice.conditions + @read_conditions(edit line)
+  @add(line, Action { label: choice.label, gesture, conditions, sets })
+  choice.has_options = true
+  @choice = choice
+}
+
+fn Parser.end_list(edit self) {
+  if @choice.take() is some(choice) and not choice.has_options {
+    fail Mistake { line: choice.line, message: "this list has no options" }
+  }
+}
+
+// [when SETTING is VALUE [and SETTING is VALUE]…]
+fn Parser.read_conditions(edit self, edit line: Line) -> List<Fact> {
+  var conditions = List<Fact>()
+  while line.accept(if conditions.is_empty() { "when" } else { "and" }) {
+    condition = read_fact(edit line, "is")
+    @tested.push((line.number, condition))
+    conditions.push(condition)
+  }
+
+  conditions
+}
+
+fn read_fact(edit line: Line, joiner: Str) -> Fact {
+  setting = line.name("a setting")
+  line.keyword(joiner)
+  Fact { setting, value: line.name("a value") }
+}
+
+fn Parser.add(edit self, line: Line, action: Action) {
+  name = @screen_name else fail line.mistake("a control has to follow a `screen` line")
+  if not @wordings.add(wording.step(action)) {
+    fail line.mistake("a reader couldn't tell this from the other \"{action.label}\" on the screen")
+  }
+
+  edit screen = @screens.get(name) else panic("read_screen added the screen")
+  if action.saves { screen.needs_saving = true }
+  screen.actions.push(action)
+}
+
+fn Parser.check_references(self) {
+  for (line, name) in @opened {
+    if not @screens.has(name) {
+      fail Mistake { line, message: "there's no screen \"{name}\"" }
+    }
+  }
+
+  var possible = Set.of(@assumed.map((setting, value) => Fact { setting, value }))
+  for _, screen in @screens {
+    possible.extend(screen.actions.filter_map(action => action.sets))
+  }
+
+  for (line, fact) in @tested {
+    if not possible.has(fact) {
+      fail Mistake { line, message: "nothing in this map sets `{fact.setting}` to `{fact.value}`" }
+    }
+  }
+}

@@ -1,0 +1,86 @@
+const sample = """
+  version "Postbox 3"
+  assume tips is on
+
+  screen "Inbox"
+    menu "Tools" opens "Options"
+    button "Help"
+
+  screen "Options" for admins
+    tab "Mail" opens "Inbox"
+    switch "Sounds" sets sounds
+    checkbox "Hide previews" sets previews to off otherwise on when sounds is on and tips is on
+    list "Theme" sets theme when sounds is off
+      option "Light" means light
+      option "Dark" means dark when previews is on
+    button "OK" sets tips to off saves opens "Inbox"
+  """
+
+fn fact(setting: Str, value: Str) -> Fact { Fact { setting, value } }
+
+fn screen_of(version: Version, name: Str) -> Screen {
+  version.screens.get(name) else panic("the sample has that screen")
+}
+
+test "a map gives its screens, and readers start on the first" {
+  version = parse(sample)
+  expect version.name == "Postbox 3" and version.start == "Inbox"
+  expect version.assumed == Map.of_pairs([("tips", "on")])
+  expect screen_of(version, "Inbox") == Screen {
+    actions: [
+      Action { label: "Tools", gesture: :open_menu, opens: "Options" },
+      Action { label: "Help", gesture: :click },
+    ],
+  }
+
+  options = screen_of(version, "Options")
+  expect options.is_for_admins and options.needs_saving
+}
+
+test "each thing that can be done to a control has its words and its effect" {
+  actions = screen_of(parse(sample), "Options").actions
+  expect actions.map(action => (wording.step(action), action.sets)) == [
+    ("Select the **Mail** tab.", none),
+    ("Turn on **Sounds**.", fact("sounds", "on")),
+    ("Turn off **Sounds**.", fact("sounds", "off")),
+    ("Select the **Hide previews** checkbox.", fact("previews", "off")),
+    ("Clear the **Hide previews** checkbox.", fact("previews", "on")),
+    ("In the **Theme** list, choose **Light**.", fact("theme", "light")),
+    ("In the **Theme** list, choose **Dark**.", fact("theme", "dark")),
+    ("Click **OK**.", fact("tips", "off")),
+  ]
+
+  expect actions[4].conditions == [fact("sounds", "on"), fact("tips", "on")]
+  expect actions[6].conditions == [fact("sounds", "off"), fact("previews", "on")]
+  expect actions[7].saves and actions[7].opens == "Inbox"
+}
+
+fn mistake_in(text: Str) -> Text {
+  _ = parse(text) catch mistake { return "{mistake.line}: {mistake.message}" }
+  "none"
+}
+
+test mistake_in {
+  "# nothing"                   => "1: the map is empty"
+  "screen \"A\""                => "1: expected `version`, but found `screen`"
+  "version \"1\""               => "1: this version has no screens"
+  "version \"1\"\nbutton \"B\"" => "2: a control has to follow a `screen` line"
+}
+
+// These lines follow a header and a screen, so the first is line 3.
+fn mistake_on_screen(lines: Str) -> Text { mistake_in("version \"1\"\nscreen \"A\"\n{lines}") }
+
+test mistake_on_screen {
+  `screen "A"`                         => `3: there's already a screen "A"`
+  `screen "B" for admin`               => "3: expected `admins`, but found `admin`"
+  `screen "B" admins`                  => "3: expected the end of the line, but found `admins`"
+  `button "B" opens "Nowhere"`         => `3: there's no screen "Nowhere"`
+  `switch "S" sets s when s is yes`    => "3: nothing in this map sets `s` to `yes`"
+  `switch "S" sets s to a otherwise a` => "3: the two positions need different values"
+  `list "L" sets s`                    => "3: this list has no options"
+  "list \"L\" sets s\nbutton \"B\""    => "3: this list has no options"
+  `option "O" means o`                 => "3: an option has to follow a `list` line"
+  "assume s is a\nassume s is b"       => "4: `s` is already assumed"
+  "button \"B\"\nbutton \"B\""         => `4: a reader couldn't tell this from the other "B" on the screen`
+  "button \"B\"\ntab \"B\"\nscreen \"C\"\nbutton \"B\"" => "none"
+}
