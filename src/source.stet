@@ -69,9 +69,13 @@ pub fn Line.expected(self, wanted: Str) -> Mistake {
   })
 }
 
+pub fn Line.is_at(self, keyword: Str) -> Bool {
+  @tokens.get(@position) is some(:word(word)) and word == keyword
+}
+
 // Consumes the keyword and returns true, if it comes next.
 pub fn Line.accept(edit self, keyword: Str) -> Bool {
-  is_next = @tokens.get(@position) is some(:word(word)) and word == keyword
+  is_next = @is_at(keyword)
   if is_next { @position += 1 }
   is_next
 }

@@ -1,0 +1,68 @@
+// A task, and the .tasks files that list them. README.md gives the format.
+import ./screens { Fact }
+import ./source { Line }
+
+pub type Audience = staff | admins
+
+pub data Task {
+  id: Text,
+  title: Text,
+  audience: Audience = :staff,
+  intro: List<Text> = [],    // Paragraphs of Markdown.
+  goals: List<Fact> = [],    // The settings that the task must leave behind.
+  skipped: List<Text> = [],  // The versions that are known to have no way of doing it.
+}
+
+// Adds a file's tasks to those from earlier files.
+pub fn parse_into(edit tasks: List<Task>, text: Str, version_names: [Text]) {
+  var lines = source.lines(text), start = 0
+  while start < lines.size {
+    var task = read_header(edit lines[start]), next = start + 1
+    if tasks.any(other => other.id == task.id) {
+      fail lines[start].mistake("there's already a task `{task.id}`")
+    }
+
+    while next < lines.size and not lines[next].is_at("task") {
+      task.read_detail(edit lines[next], version_names)
+      next += 1
+    }
+
+    if task.goals.is_empty() { fail lines[start].mistake("this task has no `leave` line") }
+    tasks.push(task)
+    start = next
+  }
+}
+
+// task ID "TITLE" [for admins]
+fn read_header(edit line: Line) -> Task {
+  line.keyword("task")
+  id = line.name("the task's id")
+  var task = Task { id, title: line.quoted("the task's title") }
+  if line.accept("for") {
+    line.keyword("admins")
+    task.audience = :admins
+  }
+
+  line.end()
+  task
+}
+
+fn Task.read_detail(edit self, edit line: Line, version_names: [Text]) {
+  if line.accept("leave") {
+    setting = line.name("a setting")
+    if @lists(setting) { fail line.mistake("this task already lists `{setting}`") }
+    @goals.push(Fact { setting, value: line.name("a value") })
+  } else if line.accept("intro") {
+    @intro.push(line.quoted("a paragraph"))
+  } else if line.accept("skip") {
+    name = line.quoted("a version's name")
+    if not version_names.has(name) { fail line.mistake("there's no version \"{name}\"") }
+    @skipped.push(name)
+  } else {
+    fail line.expected("task, leave, intro or skip")
+  }
+
+  line.end()
+}
+
+pub fn Task.lists(self, setting: Str) -> Bool { @goals.any(goal => goal.setting == setting) }

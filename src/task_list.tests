@@ -1,0 +1,52 @@
+fn parse(text: Str) -> List<Task> {
+  var tasks = List<Task>()
+  parse_into(edit tasks, text, ["Postbox 2", "Postbox 3"])
+  tasks
+}
+
+test "a task is for ordinary staff unless it says otherwise" {
+  text = """
+    task night "Work at night"
+      intro "Easier on the eyes."
+      leave theme dark
+      leave sounds off
+      skip "Postbox 2"
+
+    task audit "Turn on auditing" for admins
+      leave audit on
+    """
+
+  expect parse(text) == [
+    Task {
+      id: "night",
+      title: "Work at night",
+      audience: :staff,
+      intro: ["Easier on the eyes."],
+      goals: [Fact { setting: "theme", value: "dark" }, Fact { setting: "sounds", value: "off" }],
+      skipped: ["Postbox 2"],
+    },
+    Task {
+      id: "audit",
+      title: "Turn on auditing",
+      audience: :admins,
+      goals: [Fact { setting: "audit", value: "on" }],
+    },
+  ]
+}
+
+fn mistake_in(text: Str) -> Text {
+  _ = parse(text) catch mistake { return "{mistake.line}: {mistake.message}" }
+  "none"
+}
+
+test mistake_in {
+  ""                                       => "none"
+  "leave a on"                             => "1: expected `task`, but found `leave`"
+  "task t \"T\""                           => "1: this task has no `leave` line"
+  "task t \"T\" for staff"                 => "1: expected `admins`, but found `staff`"
+  "task t \"T\"\nleave a on\nleave a off"  => "3: this task already lists `a`"
+  "task t \"T\"\nleave a is on"            => "2: expected the end of the line, but found `on`"
+  "task t \"T\"\nskip \"Postbox 9\""       => `2: there's no version "Postbox 9"`
+  "task t \"T\"\nset a on"                 => "2: expected task, leave, intro or skip, but found `set`"
+  "task t \"T\"\nleave a on\ntask t \"U\"" => "3: there's already a task `t`"
+}
