@@ -1,0 +1,135 @@
+// What it means for a list of steps to do a task, and the check that every route has to pass.
+//
+// The spec functions follow a real reader, whose settings start as `before`. The check knows only
+// what the map assumes, and is proved right for every reader who fits those assumptions.
+import ./screens { Action, Fact, Screen, Version }
+import ./task_list { Task }
+
+// The value of every setting, for one reader.
+pub type Settings = Map<Text, Text>
+
+pub spec fn fits_assumptions(version: Version, before: Settings) -> Bool {
+  every setting, value in version.assumed { before.get(setting) == value }
+}
+
+spec fn screen_after(version: Version, steps: [Action]) -> Text {
+  last = steps.last() else return version.start
+  last.opens else screen_after(version, steps[..steps.size - 1])
+}
+
+spec fn holds_after(before: Settings, steps: [Action], fact: Fact) -> Bool {
+  last = steps.last() else return before.get(fact.setting) == fact.value
+  if last.sets is some(change) and change.setting == fact.setting {
+    change.value == fact.value
+  } else {
+    holds_after(before, steps[..steps.size - 1], fact)
+  }
+}
+
+// Whether a change has been made on a screen that needs saving, and not saved since.
+spec fn is_unsaved_after(version: Version, steps: [Action]) -> Bool {
+  last = steps.last() else return false
+  earlier = steps[..steps.size - 1]
+  needs_saving = version.screens.get(screen_after(version, earlier))?.needs_saving else false
+  not last.saves
+    and (is_unsaved_after(version, earlier) or (needs_saving and last.sets is not none))
+}
+
+// The step's control is on the screen that the earlier steps lead to, and is showing.
+spec fn is_visible(version: Version, before: Settings, earlier: [Action], step: Action) -> Bool {
+  version.screens.get(screen_after(version, earlier)) is some(screen)
+    and screen.actions.has(step)
+    and every fact in step.conditions { holds_after(before, earlier, fact) }
+}
+
+spec fn ends_on_ordinary_screen(version: Version, steps: [Action]) -> Bool {
+  version.screens.get(screen_after(version, steps)) is some(screen) and not screen.is_for_admins
+}
+
+// Rule 1.
+pub spec fn every_step_is_visible(version: Version, before: Settings, steps: [Action]) -> Bool {
+  every done in 0..steps.size { is_visible(version, before, steps[..done], steps[done]) }
+}
+
+// Rule 2. This includes the screens that the reader starts and ends on.
+pub spec fn avoids_admin_screens(version: Version, steps: [Action]) -> Bool {
+  every done in 0..=steps.size { ends_on_ordinary_screen(version, steps[..done]) }
+}
+
+// Rule 3, in two halves.
+pub spec fn leaves_settings(before: Settings, steps: [Action], goals: [Fact]) -> Bool {
+  every goal in goals { holds_after(before, steps, goal) }
+}
+
+pub spec fn loses_no_change(version: Version, steps: [Action]) -> Bool {
+  not is_unsaved_after(version, steps) and every done in 0..steps.size {
+    if steps[done].opens is not none { not is_unsaved_after(version, steps[..done + 1]) }
+  }
+}
+
+pub spec fn does_task(version: Version, task: Task, before: Settings, steps: [Action]) -> Bool {
+  every_step_is_visible(version, before, steps)
+    and (task.audience is :admins or avoids_admin_screens(version, steps))
+    and leaves_settings(before, steps, task.goals)
+    and loses_no_change(version, steps)
+}
+
+// Walks through the steps, relying only on the settings that are certain at each point.
+pub fn is_valid(version: Version, task: Task, steps: [Action]) -> Bool {
+  claim every before: Settings {
+    if result and fits_assumptions(version, before) { does_task(version, task, before, steps) }
+  }
+
+  var at = version.start, certain = version.assumed, is_unsaved = false
+  for done, step in steps {
+    invariant at == screen_after(version, steps[..done])
+    invariant is_unsaved == is_unsaved_after(version, steps[..done])
+    invariant every before: Settings {
+      if fits_assumptions(version, before) {
+        every fact: Fact {
+          if certain.get(fact.setting) == fact.value { holds_after(before, steps[..done], fact) }
+        }
+      }
+    }
+
+    invariant every before: Settings {
+      if fits_assumptions(version, before) {
+        every i in 0..done { is_visible(version, before, steps[..i], steps[i]) }
+      }
+    }
+
+    invariant every i in 0..done {
+      task.audience is :admins or ends_on_ordinary_screen(version, steps[..i])
+    }
+
+    invariant every i in 0..done {
+      if steps[i].opens is not none { not is_unsaved_after(version, steps[..i + 1]) }
+    }
+
+    screen = version.screens.get(at) else return false
+    if not may_enter(task, screen) or not screen.actions.has(step) { return false }
+    if not all_hold(certain, step.conditions) { return false }
+
+    if step.sets is some(change) {
+      certain[change.setting] = change.value
+      if screen.needs_saving { is_unsaved = true }
+    }
+
+    if step.saves { is_unsaved = false }
+    if step.opens is some(next) {
+      if is_unsaved { return false }
+      at = next
+    }
+  }
+
+  last_screen = version.screens.get(at) else return false
+  may_enter(task, last_screen) and all_hold(certain, task.goals) and not is_unsaved
+}
+
+pub fn may_enter(task: Task, screen: Screen) -> Bool {
+  task.audience is :admins or not screen.is_for_admins
+}
+
+fn all_hold(certain: Settings, facts: [Fact]) -> Bool {
+  facts.all(fact => certain.get(fact.setting) == fact.value)
+}

@@ -1,0 +1,49 @@
+import ./samples { task_of, version_of }
+
+const office = """
+  screen "Home"
+    button "Options" opens "Options"
+    button "Console" opens "Console"
+    button "Unlock" sets lock to off
+    button "Lock" sets lock to on
+  screen "Options"
+    button "Dark" sets theme to dark when lock is off
+    button "Apply" saves
+    button "Back" opens "Home"
+  screen "Console" for admins
+    button "Shortcut" opens "Options"
+  """
+
+// Whether clicking these buttons is a valid way to a dark theme.
+fn accepts(clicks: Str, audience: task_list.Audience = :staff, assumption: Str = "") -> Bool {
+  version = version_of("{assumption}\n{office}")
+  actions = version.screens.values().flat_map(screen => screen.actions)
+  steps = clicks.words().map(label => {
+    actions.first_where(action => action.label == label) else panic("the map has that button")
+  })
+
+  is_valid(version, task_of("theme dark", audience), steps)
+}
+
+test "a sound route is accepted" {
+  expect accepts("Unlock Options Dark Apply") and accepts("Unlock Options Dark Apply Back")
+}
+
+test "a control on another screen is refused" { expect not accepts("Unlock Dark Apply") }
+
+test "a control that may be hidden is refused" {
+  expect not accepts("Options Dark Apply")
+  expect not accepts("Unlock Lock Options Dark Apply")
+  expect accepts("Options Dark Apply", assumption: "assume lock is off")
+}
+
+test "only an administrator may pass through an administrator's screen, or end on one" {
+  clicks = each("Unlock Console Shortcut Dark Apply", "Unlock Options Dark Apply Back Console")
+  expect not accepts(clicks) and accepts(clicks, :admins)
+}
+
+test "a route has to reach the goal, and save it before leaving the screen" {
+  expect not accepts("Unlock Options Apply")
+  expect not accepts("Unlock Options Dark")
+  expect not accepts("Unlock Options Dark Back Options Apply")
+}
