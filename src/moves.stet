@@ -1,0 +1,123 @@
+// A version's actions as one task may use them, with screens and facts numbered for the search.
+import bitset { BitSet }
+import ./route
+import ./screens { Action, Fact, Screen, Version }
+import ./task_list { Task }
+import ./wording
+
+// A set of facts, by their numbers.
+pub type Facts = BitSet
+
+pub data Move {
+  action: Action,
+  from: Size,
+  to: Size,
+  requires: Facts,
+  excludes: Facts,  // The facts that can't hold together with those it requires.
+  achieves: Size?,
+  undoes: Facts,  // The facts that are false after it.
+  leaves_unsaved: Bool,
+  is_side_effect: Bool,  // It changes a setting that the task doesn't list.
+}
+
+pub data Puzzle {
+  // The search ranks equally good routes by this order, starting with their last steps.
+  moves: List<Move>,
+  screen_count: Size,
+  start: Size,
+  assumed: Facts,
+  goals: Facts,
+}
+
+// Numbers the facts that a route could need, which are the goals and the controls' conditions.
+type Numbering { numbers: Map<Fact, Size> = Map(), by_setting: Map<Text, Facts> = Map() }
+
+fn Numbering.add(edit self, facts: [Fact]) {
+  for fact in facts {
+    number = @numbers.get_or_insert(fact, @numbers.size)
+    @by_setting.get_or_insert(fact.setting, BitSet.new()).add(number)
+  }
+}
+
+// Leaves out any fact that nothing needs.
+fn Numbering.set_of(self, facts: [Fact]) -> Facts {
+  BitSet.of(facts.filter_map(fact => @numbers.get(fact)))
+}
+
+// The facts that give one of these settings a different value.
+fn Numbering.rivals_of(self, facts: [Fact]) -> Facts {
+  var rivals = BitSet.new()
+  for fact in facts {
+    var others = @by_setting.get(fact.setting) else continue
+    if @numbers.get(fact) is some(number) { others.remove(number) }
+    rivals.add_all(others)
+  }
+
+  rivals
+}
+
+// Returns none if the task's readers may not even use the screen that they start on.
+pub fn puzzle_for(version: Version, task: Task) -> Puzzle? {
+  var numbering = Numbering {}, screen_numbers = Map<Text, Size>()
+  numbering.add(task.goals)
+  for name, screen in version.screens {
+    if not route.may_enter(task, screen) { continue }
+    screen_numbers.put(name, screen_numbers.size)
+    for action in screen.actions { numbering.add(action.conditions) }
+  }
+
+  start = try screen_numbers.get(version.start)
+  var ranked = List<(Rank, Move)>()
+  for name, screen in version.screens {
+    from = screen_numbers.get(name) else continue
+    for action in screen.actions {
+      to = screen_numbers.get(action.opens else name) else continue
+      move = numbering.move_for(task, screen, action, from, to) else continue
+      ranked.push((rank_of(task, name, action), move))
+    }
+  }
+
+  ranked.sort_with((a, b) => a.0 < b.0)
+  Puzzle {
+    moves: ranked.map(((_, move)) => move),
+    screen_count: screen_numbers.size,
+    start,
+    assumed: numbering.set_of(version.assumed.map((setting, value) => Fact { setting, value })),
+    goals: numbering.set_of(task.goals),
+  }
+}
+
+// Returns none for an action that can't help with the task.
+fn Numbering.move_for(
+  self,
+  task: Task,
+  screen: Screen,
+  action: Action,
+  from: Size,
+  to: Size,
+) -> Move? {
+  achieves = if action.sets is some(change) { @numbers.get(change) } else { none }
+  if achieves is none and action.opens is none and not action.saves { return none }
+
+  Move {
+    action,
+    from,
+    to,
+    requires: @set_of(action.conditions),
+    excludes: @rivals_of(action.conditions),
+    achieves,
+    undoes: if action.sets is some(change) { @rivals_of([change]) } else { BitSet.new() },
+    leaves_unsaved: screen.needs_saving and action.sets is not none and not action.saves,
+    is_side_effect: action.sets is some(change) and not task.lists(change.setting),
+  }
+}
+
+// Settings are made in the order that the task lists them, and other ties go by wording. The order
+// of a map's lines plays no part, so versions that offer the same choices get the same steps.
+type Rank = (Int, Text, Text)
+
+fn rank_of(task: Task, screen_name: Str, action: Action) -> Rank {
+  position = task.goals.find_where(goal => action.sets == goal)
+  later_goals_first = if position is some(at) { -at } else { 1 }
+  (later_goals_first, wording.step(action), screen_name)
+}

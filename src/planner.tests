@@ -1,0 +1,96 @@
+import ./samples { task_of, version_of }
+
+// The route's labels, with + or - after a switch that's turned on or off.
+fn route_for(screens: Str, goals: Str, audience: task_list.Audience = :staff) -> Text {
+  steps = find_route(version_of(screens), task_of(goals, audience)) else return "no route"
+  steps
+    .map(step => match step.gesture {
+      :turn_on => "{step.label}+"
+      :turn_off => "{step.label}-"
+      else => step.label
+    })
+    .join(" ")
+}
+
+test "a hidden control is revealed first, even from another screen" {
+  screens = """
+    screen "Home"
+      button "Labs" opens "Labs"
+      switch "Trace" sets trace when developer is on
+    screen "Labs"
+      switch "Developer" sets developer
+      button "Back" opens "Home"
+    """
+
+  expect route_for(screens, "trace on") == "Labs Developer+ Back Trace+"
+  expect route_for(screens, "developer off, trace on")
+    == "Labs Developer+ Back Trace+ Labs Developer-"
+  expect route_for("assume developer is on\n{screens}", "trace on") == "Trace+"
+  expect route_for("assume trace is on\n{screens}", "trace on") == ""
+}
+
+test "staff go the long way round an administrator's screen" {
+  screens = """
+    screen "Home"
+      button "Console" opens "Console"
+      button "File" opens "File"
+    screen "Console" for admins
+      switch "Sync" sets sync
+      switch "Audit" sets audit
+    screen "File"
+      button "Options" opens "Options"
+    screen "Options"
+      switch "Sync" sets sync
+    """
+
+  expect route_for(screens, "sync on") == "File Options Sync+"
+  expect route_for(screens, "sync on", :admins) == "Console Sync+"
+  expect route_for(screens, "audit on") == "no route"
+}
+
+test "staff have no route if the first screen is an administrator's" {
+  expect route_for("screen \"Home\" for admins\nswitch \"A\" sets a", "a on") == "no route"
+}
+
+test "changes are saved once, before leaving their screen" {
+  screens = """
+    screen "Dialog"
+      switch "A" sets a
+      switch "B" sets b
+      button "Cancel" opens "Home"
+      button "OK" saves opens "Home"
+    screen "Home"
+      switch "C" sets c
+    """
+
+  expect route_for(screens, "a on, b off") == "A+ B- OK"
+  expect route_for(screens, "c on, a on") == "A+ OK C+"
+}
+
+test "a shortcut isn't worth changing a setting that the task doesn't list" {
+  screens = """
+    screen "Home"
+      switch "Protection" sets protection
+      switch "Macros" sets macros when protection is off
+      button "File" opens "File"
+    screen "File"
+      button "Options" opens "Options"
+    screen "Options"
+      switch "Macros" sets macros
+    """
+
+  expect route_for(screens, "macros on") == "File Options Macros+"
+}
+
+test "settings are made in the task's order, whatever the map's" {
+  switches =
+    each("switch \"A\" sets a\nswitch \"B\" sets b", "switch \"B\" sets b\nswitch \"A\" sets a")
+  expect route_for("screen \"Home\"\n{switches}", "a on, b on") == "A+ B+"
+  expect route_for("screen \"Home\"\n{switches}", "b on, a on") == "B+ A+"
+}
+
+test "two switches that hide each other can't both be turned on" {
+  screens = "screen \"Home\"\nswitch \"A\" sets a when b is off\nswitch \"B\" sets b when a is off"
+  expect route_for("assume a is off\n{screens}", "a on, b off") == "B- A+"
+  expect route_for("assume a is off\n{screens}", "a on, b on") == "no route"
+}

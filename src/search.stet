@@ -1,0 +1,111 @@
+// Finds a route by working backward from a task's goals.
+//
+// Going backward, a setting only enters the search when some step needs it, so the many switches
+// that have nothing to do with the task cost nothing. It also means that the route relies on no
+// starting value but those that the map assumes.
+import ./moves { Facts, Move, Puzzle }
+import ./screens { Action }
+
+// What has to be true at some point for the rest of a route to work.
+data Need {
+  screen: Size?,  // This is none at the end of a route, which may finish anywhere.
+  facts: Facts,
+  must_be_saved: Bool,
+}
+
+// The last part of a route.
+data Tail {
+  need: Need,
+  side_effects: Int = 0,
+  step_count: Int = 0,
+  link: Link? = none,  // This is none for the tail that has no steps.
+}
+
+// A tail's first move, and where the tail after that is among the expanded ones.
+data Link { move: Size, rest: Size }
+
+// Returns the route that has the fewest side effects, and among those the fewest steps.
+pub fn best_route(puzzle: Puzzle) -> List<Action>? {
+  var arriving = List.filled(puzzle.screen_count, List<Size>())
+  for index, move in puzzle.moves { arriving[move.to].push(index) }
+  every_move: List<Size> = List.filled_by(puzzle.moves.size, index => index)
+
+  var queue = Heap<Tail>(), expanded = List<Tail>(), seen = Seen {}
+  queue.push(
+    Tail { need: Need { screen: none, facts: puzzle.goals, must_be_saved: true } },
+    is_better,
+  )
+  while queue.pop(is_better) is some(tail) {
+    if is_met_at_start(puzzle, tail.need) { return steps_of(puzzle, expanded, tail) }
+    if not seen.add(tail.need) { continue }
+
+    for index in if tail.need.screen is some(screen) { arriving[screen] } else { every_move } {
+      move = puzzle.moves[index]
+      need = need_before(move, tail.need) else continue
+      longer = Tail {
+        need,
+        side_effects: tail.side_effects + if move.is_side_effect { 1 } else { 0 },
+        step_count: tail.step_count + 1,
+        link: Link { move: index, rest: expanded.size },
+      }
+
+      queue.push(longer, is_better)
+    }
+
+    expanded.push(tail)
+  }
+
+  none
+}
+
+fn is_better(a: Tail, b: Tail) -> Bool { a.rank() < b.rank() }
+
+fn Tail.rank(self) -> (Int, Int, Int, Int) {
+  link = @link else Link { move: 0, rest: 0 }
+  (@side_effects, @step_count, link.rest, link.move)
+}
+
+fn is_met_at_start(puzzle: Puzzle, need: Need) -> Bool {
+  (need.screen is none or need.screen == puzzle.start) and puzzle.assumed.has_all(need.facts)
+}
+
+// Returns what has to be true before a move for `after` to be true after it, or none if the move
+// can't bring that about or does nothing toward it.
+fn need_before(move: Move, after: Need) -> Need? {
+  opens_screen = move.action.opens is not none
+  ends_saved = after.must_be_saved or opens_screen
+  if move.undoes.has_any(after.facts) or (ends_saved and move.leaves_unsaved) { return none }
+
+  helps = (move.achieves is some(fact) and after.facts.has(fact))
+    or (opens_screen and after.screen is not none)
+    or (move.action.saves and after.must_be_saved)
+  if not helps { return none }
+
+  var facts = after.facts
+  if move.achieves is some(fact) { facts.remove(fact) }
+  facts.add_all(move.requires)
+  if facts.has_any(move.excludes) { return none }
+
+  Need { screen: move.from, facts, must_be_saved: ends_saved and not move.action.saves }
+}
+
+// The needs that have been expanded.
+type Seen { by_place: Map<(Size?, Bool), List<Facts>> = Map() }
+
+// Returns false if an earlier need, whose tail was no worse, asked for no more than this one does.
+fn Seen.add(edit self, need: Need) -> Bool {
+  edit earlier = @by_place.get_or_insert((need.screen, need.must_be_saved), [])
+  if earlier.find_last_where(facts => need.facts.has_all(facts)) is not none { return false }
+  earlier.push(need.facts)
+  true
+}
+
+fn steps_of(puzzle: Puzzle, expanded: [Tail], whole: Tail) -> List<Action> {
+  var steps = List<Action>(), next = whole.link
+  while next is some(link) {
+    steps.push(puzzle.moves[link.move].action)
+    next = expanded[link.rest].link
+  }
+
+  steps
+}
