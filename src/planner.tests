@@ -1,4 +1,8 @@
+import random
+import ./map_file
+import ./model
 import ./samples { task_of, version_of }
+import ./wording
 
 // The route's labels, with + or - after a switch that's turned on or off.
 fn route_for(screens: Str, goals: Str, audience: task_list.Audience = :staff) -> Text {
@@ -93,4 +97,22 @@ test "two switches that hide each other can't both be turned on" {
   screens = "screen \"Home\"\nswitch \"A\" sets a when b is off\nswitch \"B\" sets b when a is off"
   expect route_for("assume a is off\n{screens}", "a on, b off") == "B- A+"
   expect route_for("assume a is off\n{screens}", "a on, b on") == "no route"
+}
+
+test "a route works for every reader, is found if there's one, and can't be bettered" (seed: u64) {
+  var rng = random.new(seed)
+  for _ in 0..10 {
+    app = model.random_app(edit rng, "1")
+    job = model.random_job(edit rng)
+    var tasks = List<Task>()
+    task_list.parse_into(edit tasks, job.text(), [])
+
+    found = find_route(map_file.parse(app.map_text), tasks[0])
+    if found is some(steps) {
+      cost = app.follow(job, steps.map(step => wording.step(step)))
+      expect cost is not none and cost == app.least_cost(job)
+    } else {
+      expect app.least_cost(job) is none
+    }
+  }
 }
