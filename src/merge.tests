@@ -1,0 +1,43 @@
+// Merges routes whose steps are single words, and shows a branch as (versions: steps | …).
+fn outline(routes: [Str]) -> Text {
+  parts = merge(routes.map(route => route.words().map(word => Text(word))))
+  parts
+    .map(part => {
+      if part.passages is [only] { return only.steps.join(" ") }
+      branches = part.passages.map(passage => "{passage.versions} {passage.steps.join(" ")}")
+      "({branches.join(" | ")})"
+    })
+    .join(", ")
+}
+
+test outline {
+  []                              => ""
+  ["", ""]                        => ""
+  ["a b", "a b", "a b"]           => "a b"
+  ["a b c d", "x c d", "a b c d"] => "([0, 2] a b | [1] x), c d"
+  ["a b c", "a c"]                => "a, ([0] b | [1] ), c"
+  ["a b", "a c"]                  => "a, ([0] b | [1] c)"
+  ["a ok b ok", "x ok"]           => "([0] a ok b | [1] x), ok"
+  ["Save", "save"]                => "([0] Save | [1] save)"
+}
+
+type Step = open | back | save
+
+test "versions with the same route are never apart, and no branch is needless" (
+  routes: List<List<Step>>,
+) {
+  parts = merge(routes.map(route => route.map(step => Text(step.name))))
+  for at, part in parts {
+    expect part.passages.any(passage => not passage.steps.is_empty())
+    if at > 0 {
+      expect part.passages.size > 1 or parts[at - 1].passages.size > 1
+    }
+
+    for passage in part.passages {
+      expect part.passages.count(other => other.steps == passage.steps) == 1
+      for version, route in routes {
+        if route == routes[passage.versions[0]] { expect passage.versions.has(version) }
+      }
+    }
+  }
+}
