@@ -1,0 +1,96 @@
+// Writes one task's article, in Markdown.
+import ./merge { Part }
+import ./screens { Action }
+import ./task_list { Task }
+import ./wording { bold, escape }
+
+// How the task is done in one version.
+pub data Plan { version: Text, start: Text, steps: List<Action>? }
+
+pub fn render(task: Task, plans: [Plan]) -> Text {
+  var with_steps = List<Plan>(), routes = List<List<Text>>()
+  var already_done = List<Text>(), missing = List<Text>()
+  for plan in plans {
+    match plan.steps {
+      none => missing.push(plan.version)
+      some([]) => already_done.push(plan.version)
+      some(steps) => {
+        with_steps.push(plan)
+        routes.push(steps.map(step => wording.step(step)))
+      }
+    }
+  }
+
+  var blocks: List<Text> = ["# {escape(task.title)}"]
+  blocks.extend(task.intro)
+  if task.audience is :admins { blocks.push("You need to be an administrator to do this.") }
+
+  names = with_steps.map(plan => plan.version)
+  if not names.is_empty() { blocks.push("These steps are for {list_of(names)}.") }
+  if not already_done.is_empty() {
+    blocks.push("In {list_of(already_done)}, this is already so, and there's nothing to do.")
+  }
+
+  if not missing.is_empty() {
+    blocks.push("There are no steps for {list_of(missing)}. Ask the service desk for help.")
+  }
+
+  if not names.is_empty() {
+    blocks.push(
+      "{where_to_start(with_steps)} If a setting is already as a step says, leave it and go on."
+    )
+    blocks.push(numbered_steps(merge.merge(routes), names))
+  }
+
+  "{blocks.join("\n\n")}\n"
+}
+
+fn where_to_start(plans: [Plan]) -> Text {
+  var versions_by_start = Map<Text, List<Text>>()
+  for plan in plans {
+    versions_by_start.get_or_insert(plan.start, []).push(plan.version)
+  }
+
+  versions_by_start
+    .map((start, names) => {
+      opening = if versions_by_start.size == 1 { "Start" } else { "In {list_of(names)}, start" }
+      "{opening} on the {bold(start)} screen."
+    })
+    .join(" ")
+}
+
+// A branch takes one number, so that the steps after it have the same numbers in every version.
+fn numbered_steps(parts: [Part], names: [Text]) -> Text {
+  var lines = List<Text>(), number = 0
+  for part in parts {
+    if part.passages is [shared] {
+      for step in shared.steps {
+        number += 1
+        lines.push("{number}. {step}")
+      }
+
+      continue
+    }
+
+    number += 1
+    marker = "{number}. "
+    indent = " ".repeat(marker.size)  // Markdown nests a list only if it's indented this far.
+    lines.push("{marker}Follow the steps for your version.")
+    for passage in part.passages {
+      versions = list_of(passage.versions.map(version => names[version]))
+      ending = if passage.steps.is_empty() { ", skip this step." } else { ":" }
+      lines.push("{indent}- In {versions}{ending}")
+      for index, step in passage.steps { lines.push("{indent}  {index + 1}. {step}") }
+    }
+  }
+
+  lines.join("\n")
+}
+
+fn list_of(names: [Text]) -> Text {
+  require not names.is_empty()
+
+  var items = names.map(name => bold(name))
+  last = items.remove(items.size - 1)
+  if items.is_empty() { last } else { "{items.join(", ")} and {last}" }
+}
