@@ -1,0 +1,31 @@
+version "Postbox 2026"
+
+screen "Inbox"
+  button "New message"
+  button "Settings" opens "General"
+  button "Admin center" opens "Admin center"
+
+screen "General"
+  tab "Mail" opens "Mail"
+  list "Theme" sets theme
+    option "Light" means light
+    option "Dark" means dark
+  tab "Notifications" opens "Notifications"
+
+screen "Notifications"
+  tab "General" opens "General"
+  tab "Mail" opens "Mail"
+  checkbox "Play sounds" sets sounds
+
+screen "Mail"
+  tab "Notifications" opens "Notifications"
+  tab "General" opens "General"
+  checkbox "Send automatic replies" sets auto_reply
+  checkbox "Only to my contacts" sets contacts_only when auto_reply is on
+  switch "Show previews" sets previews
+  button "Save" saves
+
+screen "Admin center" for admins
+  switch "Audit log" sets audit
+  checkbox "Play sounds" sets sounds
+  button "Close" opens "Inbox"
