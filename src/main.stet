@@ -8,9 +8,15 @@ import ./library { Draft, Library, LoadError, SourceFile }
 data Options { command: Command }
 
 type Command =
-  | show(folder: cli.File, task: Text)  // print one task's article
+  | write(folder: cli.File, out: cli.File, Write)  // save each task's article as OUT/TASK.md
+  | show(folder: cli.File, task: Text)             // print one task's article
+
+data Write {
+  dry_run: Bool,  // list the articles that would change, but save nothing
+}
 
 Options is cli.Cli { command as "COMMAND" }
+Write is cli.Cli { dry_run as "-n --dry-run" }
 
 table Outcome  | exit_code: u8 {
   complete     | 0
@@ -34,9 +40,52 @@ fn show(sources: Library, id: Str) -> Outcome {
     else return stop(:bad_input, "there's no task `{id}`")
 
   draft = sources.draft(task)
-  io.write_stdout(draft.markdown) catch e { return stop(:write_failed, "{e}") }
+  io.write_stdout(draft.markdown)
   report(draft)
   if draft.gaps.is_empty() { :complete } else { :has_gaps }
+}
+
+// Lists the articles that are new or changed, so that staff know which to publish again.
+fn write(sources: Library, out: Path, is_dry_run: Bool) -> Outcome {
+  claim if is_dry_run { io.update never called and io.make_folders never called }
+  claim never uses files except [files.read, io.update, io.make_folders]
+
+  if not is_dry_run { io.make_folders(out) }
+
+  var outcome = Outcome.complete, file_names = Set<Text>(), changed_count = 0
+  for task in sources.tasks {
+    draft = sources.draft(task)
+    name = "{task.id}.md"
+    file_names.add(name)
+    existing = read_if_present("{out}/{name}")
+
+    // An article that hasn't changed isn't replaced, but is synced, in case an earlier run failed
+    // to.
+    if not is_dry_run { io.update("{out}/{name}", _ => copy draft.markdown.bytes) }
+    if existing != draft.markdown.bytes {
+      Console.print("{if existing is none { "new" } else { "changed" }} {name}")
+      changed_count += 1
+    }
+
+    report(draft)
+    if not draft.gaps.is_empty() { outcome = :has_gaps }
+  }
+
+  for name in io.list_names(out) catch io.Error { reason: :missing, .. } { [] } {
+    if name.ends_with(".md") and not file_names.has(name) {
+      tell("note: {name} belongs to no task, so it may be out of date")
+    }
+  }
+
+  total = sources.tasks.size.with_noun("article", "articles")
+  Console.print(
+    "{changed_count} of {total} {if is_dry_run { "would be written" } else { "written" }}"
+  )
+  outcome
+}
+
+fn read_if_present(path: Path) -> List<u8>? {
+  io.read(path) catch io.Error { reason: :missing, .. } { return none }
 }
 
 fn report(draft: Draft) {
@@ -51,7 +100,10 @@ fn stop(outcome: Outcome, message: Str) -> Outcome {
 }
 
 fn run(command: Command) -> Outcome {
-  :show(folder, id) = command
+  folder = match command {
+    :write(source, _, _) | :show(source, _) => source
+  }
+
   sources = read_library(folder.path()) catch e {
     return match e {
       LoadError(error) => stop(:bad_input, error.message)
@@ -59,7 +111,12 @@ fn run(command: Command) -> Outcome {
     }
   }
 
-  show(sources, id)
+  match command {
+    :write(_, out, options) => write(sources, out.path(), options.dry_run)
+    :show(_, id) => show(sources, id)
+  } catch e {
+    stop(:write_failed, "{e}")
+  }
 }
 
 fn main() -> u8 {

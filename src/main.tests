@@ -1,5 +1,6 @@
 // These tests run the real main on a simulated machine.
-import server/scenarios { CommandResult, run_command, write_file }
+import tasks
+import server/scenarios { CommandResult, check_all_or_nothing, read_file, run_command, write_file }
 
 const first_map = "version \"One\"\nscreen \"Home\"\nswitch \"Sounds\" sets sounds\n"
 const quiet_task = "task quiet \"Be quiet\"\nleave sounds off\n"
@@ -63,5 +64,73 @@ test "what's missing is named" with scenarios {
     write_file("in/desk.tasks", "")
     expect run_command("show in quiet")
       == refusal("the folder has no .tasks file with a task in it")
+  })
+}
+
+test "when a vendor moves a control, only the articles that use it are written again"
+    with scenarios {
+  with_tool(() => {
+    write_file("in/1.map", "{first_map}switch \"Sync\" sets sync")
+    write_file("in/more.tasks", "task sync \"Sync\"\nleave sync on")
+    expect run_command("write in out/help")
+      == CommandResult { stdout: "new quiet.md\nnew sync.md\n2 of 2 articles written\n" }
+
+    write_file(
+      "in/1.map",
+      "{first_map}tab \"More\" opens \"More\"\nscreen \"More\"\nswitch \"Sync\" sets sync",
+    )
+    expect run_command("write in out/help")
+      == CommandResult { stdout: "changed sync.md\n1 of 2 articles written\n" }
+    expect read_file("out/help/quiet.md") == quiet_article
+    expect read_file("out/help/sync.md") == run_command("show in sync").stdout
+  })
+}
+
+test "a dry run, or a mistake in a file, saves nothing" with scenarios {
+  with_tool(() => {
+    expect run_command("write in out --dry-run")
+      == CommandResult { stdout: "new quiet.md\n1 of 1 article would be written\n" }
+
+    write_file("in/more.tasks", "oops")
+    expect run_command("write in out") == refusal("more.tasks:1: expected `task`, but found `oops`")
+    expect read_file("out/quiet.md") is none
+  })
+}
+
+test "steps that no longer work are replaced, and an article with no task is left alone"
+    with scenarios {
+  with_tool(() => {
+    write_file("out/quiet.md", quiet_article)
+    write_file("out/old.md", "by hand")
+    write_file("in/1.map", "version \"One\"\nscreen \"Home\"")
+    written = run_command("write in out")
+    expect written.exit_code == 1 and written.stderr.contains("old.md belongs to no task")
+    expect read_file("out/old.md") == "by hand"
+    expect read_file("out/quiet.md")
+      == "# Be quiet\n\nThere are no steps for **One**. Ask the service desk for help.\n"
+  })
+}
+
+test "an article that can't be saved ends the run with 3" with scenarios {
+  with_tool(() => {
+    write_file("out/quiet.md/inside", "")
+    expect run_command("write in out").exit_code == 3
+  })
+}
+
+test "whatever fails, an article is the old one or the new one" with scenarios {
+  with_tool(() => {
+    write_file("out/quiet.md", "old steps")
+    check_all_or_nothing("write in out")
+  })
+}
+
+test "several runs at once leave a whole article" with scenarios {
+  with_tool(() => {
+    simulate(only: [], () => {
+      expect tasks.map([1, 2, 3], _ => run_command("write in out").exit_code) == [0, 0, 0]
+    })
+
+    expect read_file("out/quiet.md") == quiet_article
   })
 }

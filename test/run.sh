@@ -30,3 +30,9 @@ expect_text err 'no such file or folder'
 
 expect_exit 0 "$PROGRAM" --help
 expect_text out usage
+
+expect_exit 0 "$PROGRAM" write maps help/articles
+expect_text help/articles/quiet.md '1. Turn off **Sounds**.'
+
+expect_exit 0 "$PROGRAM" write maps help/articles
+expect_text out '0 of 1 article written'
