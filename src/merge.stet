@@ -112,13 +112,27 @@ fn group(stretches: [List<Text>]) -> Part {
 // Where each run of shared steps begins and ends. A poor choice here would share less, but couldn't
 // change what anyone reads.
 fn cuts_around_shared_steps(routes: [List<Text>]) -> List<Cut> {
-  var cuts = List<Cut>()
+  var runs = List<Run>()
   for shared in shared_steps(routes) {
-    if cuts.last() == shared.positions { cuts.pop() } else { cuts.push(shared.positions) }
-    cuts.push(shared.positions.map(position => position + 1))
+    after: Cut = shared.positions.map(position => position + 1)
+    if edit runs.last() is some(run) and run.end == shared.positions {
+      run.end = after
+    } else {
+      runs.push(Run { start: shared.positions, end: after })
+    }
   }
 
-  cuts
+  runs.filter(run => run.is_worth_sharing(routes)).flat_map(run => [run.start, run.end])
+}
+
+// Steps that come one after another in every route.
+data Run { start: Cut, end: Cut }
+
+// One step between two branches would save a line, and make readers find their version again.
+fn Run.is_worth_sharing(self, routes: [List<Text>]) -> Bool {
+  @end[0] - @start[0] > 1
+    or @start.all(position => position == 0)
+    or @end == routes.map(route => route.size)
 }
 
 data SharedStep { words: Text, positions: Cut }

@@ -18,6 +18,8 @@ test outline {
   ["a b c", "a c"]                => "a, ([0] b | [1] ), c"
   ["a b", "a c"]                  => "a, ([0] b | [1] c)"
   ["a ok b ok", "x ok"]           => "([0] a ok b | [1] x), ok"
+  ["a m b", "x m y"]              => "([0] a m b | [1] x m y)"
+  ["a m n b", "x m n y"]          => "([0] a | [1] x), m n, ([0] b | [1] y)"
   ["Save", "save"]                => "([0] Save | [1] save)"
 }
 
