@@ -58,21 +58,29 @@ fn error_in(file: SourceFile, mistake: Mistake) -> LoadError {
 // An article, and what its author should know about it.
 pub data Draft {
   markdown: Text,
-  // A message for each version that has no route, and that the task doesn't skip.
-  gaps: List<Text>,
+  gaps: List<Text>,   // Why a version has no steps, unless the task skips it.
+  notes: List<Text>,  // What the steps change besides the task's settings.
 }
 
 pub fn Library.draft(self, task: Task) -> Draft {
-  var plans = List<Plan>(), gaps = List<Text>()
+  var plans = List<Plan>(), gaps = List<Text>(), notes = List<Text>()
   for version in @versions {
     var plan = Plan { version: version.name, start: version.start, steps: none }
     if not task.skipped.has(version.name) {
-      plan.steps = planner.find_route(version, task)
-      if plan.steps is none { gaps.push("{task.id}: no steps for \"{version.name}\"") }
+      plan.steps = planner.find_route(version, task) catch e {
+        gaps.push("{task.id}: no steps for \"{version.name}\": {e.reason()}")
+        none
+      }
+    }
+
+    for change in planner.side_effects(version, task, plan.steps else []) {
+      notes.push(
+        "{task.id}: the steps for \"{version.name}\" also set `{change.setting}` to `{change.value}`"
+      )
     }
 
     plans.push(plan)
   }
 
-  Draft { markdown: article.render(task, plans), gaps }
+  Draft { markdown: article.render(task, plans), gaps, notes }
 }

@@ -90,6 +90,7 @@ fn read_if_present(path: Path) -> List<u8>? {
 
 fn report(draft: Draft) {
   for gap in draft.gaps { tell(gap) }
+  for note in draft.notes { tell("note: {note}") }
 }
 
 fn tell(message: Str) { Log.line("helpmaps: {system.unquoted_line(message)}") }

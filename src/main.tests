@@ -37,7 +37,8 @@ test "a version with no route is reported, unless the task skips it" with scenar
     write_file("in/2.MAP", "version \"Two\"\nscreen \"Home\"")
     reported = run_command("show in quiet")
     expect reported.exit_code == 1 and reported.stdout.contains("There are no steps for **Two**.")
-    expect reported.stderr == "helpmaps: quiet: no steps for \"Two\"\n"
+    expect reported.stderr
+      == "helpmaps: quiet: no steps for \"Two\": no control sets `sounds` to `off`\n"
 
     write_file("in/desk.tasks", "{quiet_task}skip \"Two\"")
     expect run_command("show in quiet") == CommandResult { stdout: reported.stdout }
@@ -132,5 +133,19 @@ test "several runs at once leave a whole article" with scenarios {
     })
 
     expect read_file("out/quiet.md") == quiet_article
+  })
+}
+
+test "the author is told of a change that the task didn't ask for" with scenarios {
+  with_tool(() => {
+    write_file("in/1.map", "{first_map.trim()} when expert is on\nswitch \"Expert\" sets expert")
+    noted = run_command("show in quiet")
+    expect noted.exit_code == 0
+    expect noted.stderr
+      == "helpmaps: note: quiet: the steps for \"One\" also set `expert` to `on`\n"
+
+    write_file("in/desk.tasks", "{quiet_task}leave expert off")
+    restored = run_command("show in quiet")
+    expect restored.stderr == "" and restored.stdout.ends_with("3. Turn off **Expert**.\n")
   })
 }

@@ -26,7 +26,7 @@ pub data Puzzle {
   screen_count: Size,
   start: Size,
   assumed: Facts,
-  goals: Facts,
+  goals: Facts,  // A goal's number is its position in the task.
 }
 
 // Numbers the facts that a route could need, which are the goals and the controls' conditions.

@@ -1,19 +1,61 @@
-// Decides how a task is done in one version.
+// Decides how a task is done in one version, or why it can't be.
 import ./moves
+import ./reach { Reach }
 import ./route { Settings }
-import ./screens { Action, Version }
+import ./screens { Action, Fact, Version }
 import ./search
 import ./task_list { Task }
 
+pub type NoRoute = no_control(Fact) | out_of_reach(Fact) | admins_only | no_order
+
+pub fn NoRoute.reason(self) -> Text {
+  match self {
+    :no_control(goal) => "no control sets `{goal.setting}` to `{goal.value}`"
+    :out_of_reach(goal) => "no control that sets `{goal.setting}` to `{goal.value}` can be reached"
+    :admins_only => "every route passes through an administrator's screen"
+    :no_order => "no order of steps makes and saves all of its settings (is a way back missing?)"
+  }
+}
+
 // The search isn't proved, so each route that it proposes has to pass the check that is.
-pub fn find_route(version: Version, task: Task) -> List<Action>? {
+pub fn find_route(version: Version, task: Task) -> List<Action> {
   claim every before: Settings {
-    if result is some(steps) and route.fits_assumptions(version, before) {
-      route.does_task(version, task, before, steps)
+    if succeeds and route.fits_assumptions(version, before) {
+      route.does_task(version, task, before, result)
     }
   }
 
-  steps = try search.best_route(try moves.puzzle_for(version, task))
+  steps = propose(version, task) catch reason {
+    if task.audience is :admins { fail reason }
+
+    // What stops even an administrator is the more useful thing to report.
+    _ = propose(version, Task { ..task, audience: :admins })
+    fail NoRoute.admins_only
+  }
+
   if not route.is_valid(version, task, steps) { panic("the search proposed an invalid route") }
   steps
+}
+
+fn propose(version: Version, task: Task) -> List<Action> {
+  puzzle = moves.puzzle_for(version, task) else fail NoRoute.admins_only
+  reachable = Reach(puzzle)
+  for number, goal in task.goals {
+    if reachable.has_fact(number) { continue }
+    has_control =
+      version.screens.any((_, screen) => screen.actions.any(action => action.sets == goal))
+    fail if has_control { NoRoute.out_of_reach(goal) } else { NoRoute.no_control(goal) }
+  }
+
+  search.best_route(puzzle, reachable) else fail NoRoute.no_order
+}
+
+// The changes that a route leaves behind in settings that its task doesn't list.
+pub fn side_effects(version: Version, task: Task, steps: [Action]) -> List<Fact> {
+  var last_values = Map<Text, Text>()
+  for change in steps.filter_map(step => step.sets) { last_values[change.setting] = change.value }
+
+  last_values.map((setting, value) => Fact { setting, value }).filter(change => {
+    not task.lists(change.setting) and version.assumed.get(change.setting) != change.value
+  })
 }

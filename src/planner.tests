@@ -6,7 +6,10 @@ import ./wording
 
 // The route's labels, with + or - after a switch that's turned on or off.
 fn route_for(screens: Str, goals: Str, audience: task_list.Audience = :staff) -> Text {
-  steps = find_route(version_of(screens), task_of(goals, audience)) else return "no route"
+  steps = find_route(version_of(screens), task_of(goals, audience)) catch NoRoute(e) {
+    return e.reason()
+  }
+
   steps
     .map(step => match step.gesture {
       :turn_on => "{step.label}+"
@@ -49,11 +52,12 @@ test "staff go the long way round an administrator's screen" {
 
   expect route_for(screens, "sync on") == "File Options Sync+"
   expect route_for(screens, "sync on", :admins) == "Console Sync+"
-  expect route_for(screens, "audit on") == "no route"
+  expect route_for(screens, "audit on") == NoRoute.admins_only.reason()
 }
 
 test "staff have no route if the first screen is an administrator's" {
-  expect route_for("screen \"Home\" for admins\nswitch \"A\" sets a", "a on") == "no route"
+  expect route_for("screen \"Home\" for admins\nswitch \"A\" sets a", "a on")
+    == NoRoute.admins_only.reason()
 }
 
 test "changes are saved once, before leaving their screen" {
@@ -96,7 +100,27 @@ test "settings are made in the task's order, whatever the map's" {
 test "two switches that hide each other can't both be turned on" {
   screens = "screen \"Home\"\nswitch \"A\" sets a when b is off\nswitch \"B\" sets b when a is off"
   expect route_for("assume a is off\n{screens}", "a on, b off") == "B- A+"
-  expect route_for("assume a is off\n{screens}", "a on, b on") == "no route"
+  expect route_for("assume a is off\n{screens}", "a on, b on") == NoRoute.no_order.reason()
+}
+
+test "a task with no route is explained" {
+  screens = """
+    screen "Home"
+      button "Left" opens "Left"
+      button "Right" opens "Right"
+      switch "Locked" sets locked when locked is off
+    screen "Left"
+      switch "A" sets a
+    screen "Right"
+      switch "B" sets b
+    screen "Orphan"
+      switch "C" sets c
+    """
+
+  expect route_for(screens, "a on, b yes") == "no control sets `b` to `yes`"
+  expect route_for(screens, "c on") == "no control that sets `c` to `on` can be reached"
+  expect route_for(screens, "locked on") == "no control that sets `locked` to `on` can be reached"
+  expect route_for(screens, "a on, b on") == NoRoute.no_order.reason()
 }
 
 test "a route works for every reader, is found if there's one, and can't be bettered" (seed: u64) {
@@ -107,7 +131,8 @@ test "a route works for every reader, is found if there's one, and can't be bett
     var tasks = List<Task>()
     task_list.parse_into(edit tasks, job.text(), [])
 
-    found = find_route(map_file.parse(app.map_text), tasks[0])
+    version = map_file.parse(app.map_text)
+    found: List<Action>? = find_route(version, tasks[0]) catch _ { none }
     if found is some(steps) {
       cost = app.follow(job, steps.map(step => wording.step(step)))
       expect cost is not none and cost == app.least_cost(job)

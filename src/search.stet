@@ -4,6 +4,7 @@
 // that have nothing to do with the task cost nothing. It also means that the route relies on no
 // starting value but those that the map assumes.
 import ./moves { Facts, Move, Puzzle }
+import ./reach { Reach }
 import ./screens { Action }
 
 // What has to be true at some point for the rest of a route to work.
@@ -25,10 +26,13 @@ data Tail {
 data Link { move: Size, rest: Size }
 
 // Returns the route that has the fewest side effects, and among those the fewest steps.
-pub fn best_route(puzzle: Puzzle) -> List<Action>? {
-  var arriving = List.filled(puzzle.screen_count, List<Size>())
-  for index, move in puzzle.moves { arriving[move.to].push(index) }
-  every_move: List<Size> = List.filled_by(puzzle.moves.size, index => index)
+pub fn best_route(puzzle: Puzzle, reachable: Reach) -> List<Action>? {
+  var arriving = List.filled(puzzle.screen_count, List<Size>()), every_move = List<Size>()
+  for index, move in puzzle.moves {
+    if not reachable.allows(move) { continue }
+    arriving[move.to].push(index)
+    every_move.push(index)
+  }
 
   var queue = Heap<Tail>(), expanded = List<Tail>(), seen = Seen {}
   queue.push(

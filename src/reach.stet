@@ -1,0 +1,45 @@
+// What a reader could get to if no step ever undid another. That's quick to work out, and whatever
+// is out of reach even then is out of reach for every route.
+import bitset { BitSet }
+import ./moves { Facts, Move, Puzzle }
+
+// For each screen and fact in reach, the facts that one way of getting there has to bring about.
+pub type Reach { screens: Map<Size, Facts>, facts: Map<Size, Facts> }
+
+pub fn Reach.new(puzzle: Puzzle) -> Reach {
+  var reach = Reach { screens: Map(), facts: Map() }, has_improved = true
+  reach.screens[puzzle.start] = BitSet.new()
+  for fact in puzzle.assumed.list() { reach.facts[fact] = BitSet.new() }
+
+  while has_improved {
+    has_improved = false
+    for move in puzzle.moves {
+      var work = reach.work_for(move.from, move.requires) else continue
+      if improve(edit reach.screens, move.to, work) { has_improved = true }
+      if move.achieves is some(fact) {
+        work.add(fact)
+        if improve(edit reach.facts, fact, work) { has_improved = true }
+      }
+    }
+  }
+
+  reach
+}
+
+fn improve(edit known: Map<Size, Facts>, key: Size, work: Facts) -> Bool {
+  if known.get(key) is some(best) and best.count() <= work.count() { return false }
+  known[key] = work
+  true
+}
+
+// The facts to bring about in order to be on a screen with these facts true, or none if that's out
+// of reach.
+pub fn Reach.work_for(self, screen: Size, wanted: Facts) -> Facts? {
+  var work = try @screens.get(screen)
+  for fact in wanted.iter() { work.add_all(try @facts.get(fact)) }
+  work
+}
+
+pub fn Reach.has_fact(self, fact: Size) -> Bool { @facts.has(fact) }
+
+pub fn Reach.allows(self, move: Move) -> Bool { @work_for(move.from, move.requires) is not none }
