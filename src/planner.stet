@@ -6,7 +6,11 @@ import ./screens { Action, Fact, Version }
 import ./search
 import ./task_list { Task }
 
-pub type NoRoute = no_control(Fact) | out_of_reach(Fact) | admins_only | no_order
+pub type NoRoute = no_control(Fact) | out_of_reach(Fact) | admins_only | no_order | too_tangled
+
+// Finding a route is hard in general, so each search has to stop somewhere.
+const exact_effort = 50_000_000
+const greedy_effort = 1_000_000_000
 
 pub fn NoRoute.reason(self) -> Text {
   match self {
@@ -14,6 +18,7 @@ pub fn NoRoute.reason(self) -> Text {
     :out_of_reach(goal) => "no control that sets `{goal.setting}` to `{goal.value}` can be reached"
     :admins_only => "every route passes through an administrator's screen"
     :no_order => "no order of steps makes and saves all of its settings (is a way back missing?)"
+    :too_tangled => "the search gave up, though there may be a route; try splitting the task"
   }
 }
 
@@ -26,7 +31,7 @@ pub fn find_route(version: Version, task: Task) -> List<Action> {
   }
 
   steps = propose(version, task) catch reason {
-    if task.audience is :admins { fail reason }
+    if task.audience is :admins or reason is :too_tangled { fail reason }
 
     // What stops even an administrator is the more useful thing to report.
     _ = propose(version, Task { ..task, audience: :admins })
@@ -47,7 +52,16 @@ fn propose(version: Version, task: Task) -> List<Action> {
     fail if has_control { NoRoute.out_of_reach(goal) } else { NoRoute.no_control(goal) }
   }
 
-  search.best_route(puzzle, reachable) else fail NoRoute.no_order
+  var answer = search.search(puzzle, reachable, :exact, exact_effort)
+  if answer is :gave_up {
+    answer = search.search(puzzle, reachable, :greedy, greedy_effort)
+  }
+
+  match answer {
+    :found(steps) => steps
+    :impossible => fail NoRoute.no_order
+    :gave_up => fail NoRoute.too_tangled
+  }
 }
 
 // The changes that a route leaves behind in settings that its task doesn't list.

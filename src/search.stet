@@ -17,7 +17,8 @@ data Need {
 // The last part of a route.
 data Tail {
   need: Need,
-  side_effects: Int = 0,
+  work_left: Int = 0,  // A greedy search's estimate of how many settings remain to be made.
+  penalties: Int = 0,  // Its side effects, and a greedy search's changes that left as much to do.
   step_count: Int = 0,
   link: Link? = none,  // This is none for the tail that has no steps.
 }
@@ -25,8 +26,18 @@ data Tail {
 // A tail's first move, and where the tail after that is among the expanded ones.
 data Link { move: Size, rest: Size }
 
-// Returns the route that has the fewest side effects, and among those the fewest steps.
-pub fn best_route(puzzle: Puzzle, reachable: Reach) -> List<Action>? {
+// Both strategies find a route whenever there's one, given enough effort.
+pub type Strategy =
+  | exact  // The fewest side effects, and then the fewest steps. It's slow if there are many goals.
+  | greedy  // Always heads for the nearest setting that remains to be made.
+
+pub type Answer = found(List<Action>) | impossible | gave_up
+
+// Effort is counted and not timed, so that every machine writes the same articles. One unit is a
+// comparison of two needs, and a tail costs more since it takes memory.
+const effort_per_tail = 200
+
+pub fn search(puzzle: Puzzle, reachable: Reach, strategy: Strategy, max_effort: Int) -> Answer {
   var arriving = List.filled(puzzle.screen_count, List<Size>()), every_move = List<Size>()
   for index, move in puzzle.moves {
     if not reachable.allows(move) { continue }
@@ -34,39 +45,49 @@ pub fn best_route(puzzle: Puzzle, reachable: Reach) -> List<Action>? {
     every_move.push(index)
   }
 
-  var queue = Heap<Tail>(), expanded = List<Tail>(), seen = Seen {}
-  queue.push(
-    Tail { need: Need { screen: none, facts: puzzle.goals, must_be_saved: true } },
-    is_better,
-  )
+  var queue = Heap<Tail>(), expanded = List<Tail>(), seen = Seen {}, tail_count = 0
+  finish = Need { screen: none, facts: puzzle.goals, must_be_saved: true }
+  queue.push(Tail { need: finish }, is_better)
+
   while queue.pop(is_better) is some(tail) {
-    if is_met_at_start(puzzle, tail.need) { return steps_of(puzzle, expanded, tail) }
+    if is_met_at_start(puzzle, tail.need) { return :found(steps_of(puzzle, expanded, tail)) }
+    if seen.comparisons + tail_count * effort_per_tail > max_effort { return :gave_up }
     if not seen.add(tail.need) { continue }
 
     for index in if tail.need.screen is some(screen) { arriving[screen] } else { every_move } {
       move = puzzle.moves[index]
       need = need_before(move, tail.need) else continue
+      work_left = match strategy {
+        :exact => 0
+        :greedy => (reachable.work_for(move.from, need.facts) else continue).count()
+      }
+
+      // Such a change will be needed again earlier in the route, so it would be made twice.
+      is_repeat =
+        strategy is :greedy and move.action.sets is not none and work_left >= tail.work_left
       longer = Tail {
         need,
-        side_effects: tail.side_effects + if move.is_side_effect { 1 } else { 0 },
+        work_left,
+        penalties: tail.penalties + if move.is_side_effect or is_repeat { 1 } else { 0 },
         step_count: tail.step_count + 1,
         link: Link { move: index, rest: expanded.size },
       }
 
       queue.push(longer, is_better)
+      tail_count += 1
     }
 
     expanded.push(tail)
   }
 
-  none
+  :impossible
 }
 
 fn is_better(a: Tail, b: Tail) -> Bool { a.rank() < b.rank() }
 
-fn Tail.rank(self) -> (Int, Int, Int, Int) {
+fn Tail.rank(self) -> (Int, Int, Int, Int, Int) {
   link = @link else Link { move: 0, rest: 0 }
-  (@side_effects, @step_count, link.rest, link.move)
+  (@work_left, @penalties, @step_count, link.rest, link.move)
 }
 
 fn is_met_at_start(puzzle: Puzzle, need: Need) -> Bool {
@@ -94,12 +115,16 @@ fn need_before(move: Move, after: Need) -> Need? {
 }
 
 // The needs that have been expanded.
-type Seen { by_place: Map<(Size?, Bool), List<Facts>> = Map() }
+type Seen { by_place: Map<(Size?, Bool), List<Facts>> = Map(), comparisons: Int = 0 }
 
-// Returns false if an earlier need, whose tail was no worse, asked for no more than this one does.
+// Returns false if an earlier need asked for no more than this one does. In an exact search, that
+// one's tail was no worse.
 fn Seen.add(edit self, need: Need) -> Bool {
   edit earlier = @by_place.get_or_insert((need.screen, need.must_be_saved), [])
-  if earlier.find_last_where(facts => need.facts.has_all(facts)) is not none { return false }
+  easier = earlier.find_last_where(facts => need.facts.has_all(facts))
+  @comparisons += earlier.size - (easier else 0)
+  if easier is not none { return false }
+
   earlier.push(need.facts)
   true
 }

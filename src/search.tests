@@ -1,0 +1,51 @@
+import random
+import ./map_file
+import ./model
+import ./samples { task_of, version_of }
+import ./task_list { Task }
+import ./wording
+
+test "the greedy search finds a working route whenever there's one" (seed: u64) {
+  var rng = random.new(seed)
+  for _ in 0..10 {
+    app = model.random_app(edit rng, "1")
+    job = model.random_job(edit rng)
+    var tasks = List<Task>()
+    task_list.parse_into(edit tasks, job.text(), [])
+
+    puzzle = moves.puzzle_for(map_file.parse(app.map_text), tasks[0]) else continue
+    answer = search(puzzle, Reach(puzzle), :greedy, 1_000_000_000)
+    if answer is :found(steps) {
+      expect app.follow(job, steps.map(step => wording.step(step))) is not none
+    } else {
+      expect answer is :impossible and app.least_cost(job) is none
+    }
+  }
+}
+
+// Thirty switches that a master switch reveals, and two that hide each other.
+fn checklist(more_goals: Str) -> Puzzle {
+  var screens = """
+    screen "Home"
+      switch "Master" sets master
+      switch "A" sets a when b is off
+      switch "B" sets b when a is off
+      button "No A" sets a to off
+    """
+
+  for n in 0..30 { screens.add("\nswitch \"S{n}\" sets s{n} when master is on") }
+  goals = List.filled_by(30, n => "s{n} on").join(",")
+  moves.puzzle_for(version_of(screens), task_of(goals + more_goals)) else panic("Home is for staff")
+}
+
+test "a long checklist is too much for the exact search, but easy for the greedy one" {
+  puzzle = checklist("")
+  expect search(puzzle, Reach(puzzle), :exact, 1_000_000) is :gave_up
+  :found(steps) = search(puzzle, Reach(puzzle), :greedy, 1_000_000) else panic("no route")
+  expect steps.map(step => step.label) == ["Master"] + List.filled_by(30, n => "S{n}")
+}
+
+test "the greedy search soon sees that a long checklist has a conflict" {
+  puzzle = checklist(", a on, b on")
+  expect search(puzzle, Reach(puzzle), :greedy, 1_000_000) is :impossible
+}
