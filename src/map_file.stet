@@ -15,6 +15,7 @@ type Parser {
   // What lines refer to, with their numbers. A later line may be the one that defines it.
   opened: List<(Int, Text)> = [],
   tested: List<(Int, Fact)> = [],
+  switched: List<(Int, Text)> = [],
 }
 
 pub fn parse(text: Str) -> Version {
@@ -109,6 +110,7 @@ fn Parser.read_switch(edit self, edit line: Line, on_gesture: Gesture, off_gestu
     if on == off { fail line.mistake("the two positions need different values") }
   }
 
+  @switched.push((line.number, setting))
   conditions = @read_conditions(edit line)
   @add(line, Action { label, gesture: on_gesture, conditions, sets: on })
   @add(line, Action { label, gesture: off_gesture, conditions, sets: off })
@@ -185,6 +187,18 @@ fn Parser.check_references(self) {
   for (line, fact) in @tested {
     if not possible.has(fact) {
       fail Mistake { line, message: "nothing in this map sets `{fact.setting}` to `{fact.value}`" }
+    }
+  }
+
+  // With a third value, a reader could find the switch already off, and leave the setting wrong.
+  var value_counts = Map<Text, Int>()
+  for fact in possible { value_counts.increment(fact.setting) }
+  for (line, setting) in @switched {
+    if value_counts.get(setting) != 2 {
+      fail Mistake {
+        line,
+        message: "this has two positions, but `{setting}` has more values in this map",
+      }
     }
   }
 }

@@ -84,3 +84,10 @@ test mistake_on_screen {
   "button \"B\"\nbutton \"B\""         => `4: a reader couldn't tell this from the other "B" on the screen`
   "button \"B\"\ntab \"B\"\nscreen \"C\"\nbutton \"B\"" => "none"
 }
+
+test "a switch can't stand for a setting that has a third value" {
+  other =
+    each("assume s is auto", `button "B" sets s to auto`, `switch "T" sets s to on otherwise auto`)
+  expect mistake_on_screen("switch \"S\" sets s\n{other}")
+    == "3: this has two positions, but `s` has more values in this map"
+}
