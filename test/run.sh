@@ -36,3 +36,18 @@ expect_text help/articles/quiet.md '1. Turn off **Sounds**.'
 
 expect_exit 0 "$PROGRAM" write maps help/articles
 expect_text out '0 of 1 article written'
+
+# Each of these switches shows only while the one before it is on and all earlier ones are off, so
+# the shortest route has millions of steps. The program has to stop, and not claim that there's no route.
+mkdir rings
+printf 'version "Rings"\nscreen "Home"\nswitch "R0" sets r0\n' > rings/1.map
+earlier=''
+for ring in $(seq 1 29); do
+  echo "switch \"R$ring\" sets r$ring when r$((ring - 1)) is on$earlier" >> rings/1.map
+  earlier="$earlier and r$((ring - 1)) is off"
+done
+for ring in $(seq 0 29); do echo "assume r$ring is off" >> rings/1.map; done
+printf 'task last "Last"\nleave r29 on\n' > rings/desk.tasks
+
+expect_exit 1 "$PROGRAM" show rings last
+expect_text err 'the search gave up'
