@@ -8,8 +8,12 @@
   has no steps for that version. The command says why, and exits with 1. Keeping the old article
   would leave steps on show that no longer work.
 - **May a route change a setting that its task doesn't list?** It has to, when that setting reveals
-  a control. It makes as few such changes as it can, even at the cost of more clicks, and doesn't
-  undo them, since it can't know what the reader had before.
+  a control. It avoids such changes, even at the cost of more clicks, and tells the author of those
+  that remain. It doesn't undo them, since it can't know what the reader had before.
+- **How short is a short route?** It has the fewest changes to other settings, and then the fewest
+  steps. If a task has too many settings for that search (roughly a dozen, or fewer on a map with
+  hundreds of screens), the route goes from one setting to the nearest next one, and may not be the
+  best. On a map that's built like a puzzle, that search can give up too, and says so.
 
 ## Rules that must always hold
 1. Every step names a control that I can see at that point, in my version.
@@ -17,5 +21,21 @@
 3. When I've followed the steps, my settings are as the task lists them, and they're saved.
 4. Versions share a passage only when its steps are identical, word for word. Reading the passages
    for my version gives me my version's route, with nothing added, lost or moved.
-5. If a task can be done in my version, I get a short route. If I get none, the article and its
-   author are both told.
+5. If a task can be done in my version, I get a short route. If I get none, the article says so,
+   and its author is told why.
+
+## Other rules
+- Versions are listed in the order of their files' names. Hidden files and subfolders' files are
+  ignored, and an extension's case doesn't matter.
+- Between equally good routes, settings are made in the order that the task lists them.
+- A step outside a branch is shared by every version that has steps. Branches don't nest, so inside
+  one, versions share a passage only if they agree on all of it.
+- One shared step between two branches is repeated inside a single branch instead.
+- If a version's `assume` lines already meet a task, the article says that there's nothing to do.
+- Only the first mistake in the files is reported, with its file and line.
+- A map is refused if two controls on a screen would get the same words, if a `when` tests a value
+  that nothing in the map sets or assumes, or if a switch's setting has a third value.
+- Runs of blanks inside quotes become one space. Control characters, including marks that change the
+  direction of text, are refused.
+- `write` never removes a file. It notes each .md file in the output folder that belongs to no task.
+- Each article is saved whole. If a save fails, the run stops, and later articles stay as they were.
