@@ -27,7 +27,7 @@
 ## Other rules
 - Versions are listed in the order of their files' names. Hidden files and subfolders' files are
   ignored, and an extension's case doesn't matter.
-- Between equally good routes, settings are made in the order that the task lists them.
+- Settings on one screen are made in the order that the task lists them, where that costs no steps.
 - A step outside a branch is shared by every version that has steps. Branches don't nest, so inside
   one, versions share a passage only if they agree on all of it.
 - One shared step between two branches is repeated inside a single branch instead.

@@ -39,6 +39,7 @@ pub fn merge(routes: [List<Text>]) -> List<Part> {
 
   var parts = List<Part>(), start: Cut = List.filled(routes.size, 0)
   for end in cuts_around_shared_steps(routes) {
+    // The parts so far spell out each route as far as the last cut.
     invariant is_merged_up_to(parts, routes, start)
 
     add_part(edit parts, routes, start, end)
