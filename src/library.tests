@@ -1,5 +1,7 @@
 import random
+import ./mazes
 import ./model
+import ./model_files
 
 // The steps that someone with this version follows, going by nothing but the article's text.
 fn read_as(version: Str, markdown: Str) -> List<Text>? {
@@ -22,14 +24,15 @@ fn read_as(version: Str, markdown: Str) -> List<Text>? {
 
 test "following the article's text does the task in each version that allows it" (seed: u64) {
   var rng = random.new(seed), apps = List<model.App>(), files = List<SourceFile>()
-  job = model.random_job(edit rng)
+  job = mazes.random_job(edit rng)
   for version in 0..6 {
-    app = model.random_app(edit rng, "V{version}")
-    files.push(SourceFile { name: "{version}.map", kind: :map, text: app.map_text })
+    app = mazes.random_app(edit rng)
+    text = model_files.map_text(app, "V{version}")
+    files.push(SourceFile { name: "{version}.map", kind: :map, text })
     apps.push(app)
   }
 
-  files.push(SourceFile { name: "desk.tasks", kind: :tasks, text: job.text() })
+  files.push(SourceFile { name: "desk.tasks", kind: :tasks, text: model_files.task_text(job) })
   sources = load(files)
   draft = sources.draft(sources.tasks[0])
   for version, app in apps {

@@ -1,6 +1,5 @@
 import random
-import ./map_file
-import ./model
+import ./mazes
 import ./samples { task_of, version_of }
 import ./wording
 
@@ -125,14 +124,12 @@ test "a task with no route is explained" {
 
 test "a route works for every reader, is found if there's one, and can't be bettered" (seed: u64) {
   var rng = random.new(seed)
-  for _ in 0..10 {
-    app = model.random_app(edit rng, "1")
-    job = model.random_job(edit rng)
-    var tasks = List<Task>()
-    task_list.parse_into(edit tasks, job.text(), [])
+  for _ in 0..50 {
+    app = mazes.random_app(edit rng)
+    job = mazes.random_job(edit rng)
+    (version, task) = samples.parsed(app, job)
 
-    version = map_file.parse(app.map_text)
-    found: List<Action>? = find_route(version, tasks[0]) catch _ { none }
+    found: List<Action>? = find_route(version, task) catch _ { none }
     if found is some(steps) {
       cost = app.follow(job, steps.map(step => wording.step(step)))
       expect cost is not none and cost == app.least_cost(job)

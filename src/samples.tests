@@ -1,5 +1,7 @@
 // Helpers that several modules' tests share.
 import ./map_file
+import ./model { App, Job }
+import ./model_files
 import ./screens { Version }
 import ./task_list { Task }
 
@@ -12,4 +14,11 @@ pub fn task_of(goals: Str, audience: task_list.Audience = :staff) -> Task {
   lines = goals.split(',').map(goal => "leave {goal}").join("\n")
   task_list.parse_into(edit tasks, "task t \"T\"\n{lines}", [])
   Task { ..tasks[0], audience }
+}
+
+// What the program reads from the files for a model's application and job.
+pub fn parsed(app: App, job: Job) -> (Version, Task) {
+  var tasks = List<Task>()
+  task_list.parse_into(edit tasks, model_files.task_text(job), [])
+  (map_file.parse(model_files.map_text(app, "1")), tasks[0])
 }

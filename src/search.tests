@@ -1,19 +1,16 @@
 import random
-import ./map_file
-import ./model
+import ./mazes
 import ./samples { task_of, version_of }
-import ./task_list { Task }
 import ./wording
 
 test "the greedy search finds a working route whenever there's one" (seed: u64) {
   var rng = random.new(seed)
-  for _ in 0..10 {
-    app = model.random_app(edit rng, "1")
-    job = model.random_job(edit rng)
-    var tasks = List<Task>()
-    task_list.parse_into(edit tasks, job.text(), [])
+  for _ in 0..50 {
+    app = mazes.random_app(edit rng)
+    job = mazes.random_job(edit rng)
+    (version, task) = samples.parsed(app, job)
 
-    puzzle = moves.puzzle_for(map_file.parse(app.map_text), tasks[0]) else continue
+    puzzle = moves.puzzle_for(version, task) else continue
     answer = search(puzzle, Reach(puzzle), :greedy, 1_000_000_000)
     if answer is :found(steps) {
       expect app.follow(job, steps.map(step => wording.step(step))) is not none

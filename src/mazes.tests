@@ -1,0 +1,96 @@
+// Draws small applications with no design, in which any control may do or depend on anything.
+import random { Rng }
+import ./model { App, Control, Effect, Job, Kind, ListOption, Page, Position, Value }
+
+// Only the last setting has a third value, so switches and checkboxes are for the others.
+const values: List<List<Value>> = [
+  [:on, :off],
+  [:on, :off],
+  [:on, :off],
+  [:on, :off],
+  [:on, :off, :auto],
+]
+
+pub fn random_app(edit rng: Rng) -> App {
+  var app = App { pages: [], values, assumed: random_positions(edit rng, 0, 3) }
+  page_count = rng.between(1, 5)
+  for number in 0..page_count {
+    var page = Page { name: "P{number}", is_for_admins: rng.below(7) == 0 }
+    for label in 0..rng.between(2, 7) {
+      kind = random_kind(edit rng, page_count)
+      page.controls.push(Control {
+        label: "C{label}",
+        kind,
+        shown_when: random_conditions(edit rng),
+      })
+    }
+
+    app.pages.push(page)
+  }
+
+  app
+}
+
+pub fn random_job(edit rng: Rng) -> Job {
+  Job { goals: random_positions(edit rng, 1, 4), is_for_admins: rng.below(3) == 0 }
+}
+
+fn random_kind(edit rng: Rng, page_count: Int) -> Kind {
+  match rng.below(10) {
+    0..=2 => :button(random_effect(edit rng, page_count))
+    3 => :menu(random_effect(edit rng, page_count))
+    4 => :tab(random_effect(edit rng, page_count))
+    5 | 6 => :switch(random_position(edit rng, values.size - 1))
+    7 | 8 => :checkbox(random_position(edit rng, values.size - 1))
+    else => :list(random_options(edit rng))
+  }
+}
+
+fn random_effect(edit rng: Rng, page_count: Int) -> Effect {
+  Effect {
+    sets: if rng.below(4) == 0 { random_position(edit rng) } else { none },
+    saves: rng.below(5) == 0,
+    opens: if rng.below(5) > 0 { rng.below(page_count) } else { none },
+  }
+}
+
+// A list may lack one of its setting's values.
+fn random_options(edit rng: Rng) -> List<ListOption> {
+  setting = if rng.below(4) == 0 { rng.below(values.size) } else { values.size - 1 }
+  count = values[setting].size - if rng.below(4) == 0 { 1 } else { 0 }
+  var options = List<ListOption>()
+  for value in rng.sample(values[setting], count) {
+    shown_when = random_conditions(edit rng)
+    options.push(ListOption { sets: Position { setting, value }, shown_when })
+  }
+
+  options
+}
+
+// These may repeat or contradict each other.
+fn random_conditions(edit rng: Rng) -> List<Position> {
+  var conditions = List<Position>()
+  while rng.below(3) == 0 { conditions.push(random_position(edit rng)) }
+  conditions
+}
+
+// Each of these is for a different setting.
+fn random_positions(edit rng: Rng, at_least: Int, at_most: Int) -> List<Position> {
+  var positions = List<Position>()
+  for _ in 0..rng.between(at_least, at_most) {
+    position = random_position(edit rng)
+    if positions.all(other => other.setting != position.setting) { positions.push(position) }
+  }
+
+  positions
+}
+
+// Leans toward `on`, so that conditions and goals often agree.
+fn random_position(edit rng: Rng, setting_count: Int = values.size) -> Position {
+  setting = rng.below(setting_count)
+  choices = values[setting]
+  Position {
+    setting,
+    value: if rng.below(3) == 0 { :on } else { choices[rng.below(choices.size)] },
+  }
+}

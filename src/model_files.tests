@@ -1,0 +1,70 @@
+// Writes the model's applications and jobs as the files that staff would write for them.
+import ./model { App, Control, Effect, Job, Position }
+
+pub fn map_text(app: App, version: Str) -> Text {
+  var lines: List<Text> = ["version \"{version}\""]
+  for position in app.assumed { lines.push("assume {fact(position, "is")}") }
+  for page in app.pages {
+    lines.push("screen \"{page.name}\"{audience(page.is_for_admins)}")
+    lines.extend(page.controls.map(control => control_text(app, control)))
+  }
+
+  // A map may only test a value that something sets. Nothing leads to this screen.
+  lines.push("screen \"Unreachable\"")
+  for number, position in app.conditions() {
+    lines.push("button \"U{number}\" sets {fact(position, "to")}")
+  }
+
+  lines.join("\n")
+}
+
+pub fn task_text(job: Job) -> Text {
+  goals = job.goals.map(goal => "leave {fact(goal, "")}\n").join("")
+  "task job \"Job\"{audience(job.is_for_admins)}\n{goals}"
+}
+
+fn control_text(app: App, control: Control) -> Text {
+  label = "\"{control.label}\""
+  when = when_clause(control.shown_when)
+  match control.kind {
+    :button(effect) => "button {label}{effect_clauses(app, effect)}{when}"
+    :menu(effect) => "menu {label}{effect_clauses(app, effect)}{when}"
+    :tab(effect) => "tab {label}{effect_clauses(app, effect)}{when}"
+    :switch(on) => "switch {label} sets {two_positions(on)}{when}"
+    :checkbox(on) => "checkbox {label} sets {two_positions(on)}{when}"
+    :list(options) => {
+      var text = "list {label} sets s{options[0].sets.setting}{when}"
+      for option in options {
+        value = option.sets.value.name
+        text.add("\noption \"Mode {value}\" means {value}{when_clause(option.shown_when)}")
+      }
+
+      text
+    }
+  }
+}
+
+fn effect_clauses(app: App, effect: Effect) -> Text {
+  var text = ""
+  if effect.sets is some(change) { text.add(" sets {fact(change, "to")}") }
+  if effect.saves { text.add(" saves") }
+  if effect.opens is some(page) { text.add(" opens \"{app.pages[page].name}\"") }
+  text
+}
+
+fn two_positions(on: Position) -> Text {
+  if on.value is :on { "s{on.setting}" } else { "s{on.setting} to off otherwise on" }
+}
+
+fn when_clause(conditions: [Position]) -> Text {
+  if conditions.is_empty() { return "" }
+  " when {conditions.map(condition => fact(condition, "is")).join(" and ")}"
+}
+
+fn fact(position: Position, joiner: Str) -> Text {
+  "s{position.setting} {joiner} {position.value.name}"
+}
+
+fn audience(is_for_admins: Bool) -> Str {
+  if is_for_admins { " for admins" } else { "" }
+}
