@@ -1,7 +1,8 @@
 import random
 import ./mazes
-import ./model
+import ./model { App, Job }
 import ./model_files
+import ./trees
 
 // The steps that someone with this version follows, going by nothing but the article's text.
 fn read_as(version: Str, markdown: Str) -> List<Text>? {
@@ -22,27 +23,91 @@ fn read_as(version: Str, markdown: Str) -> List<Text>? {
   steps
 }
 
-test "following the article's text does the task in each version that allows it" (seed: u64) {
-  var rng = random.new(seed), apps = List<model.App>(), files = List<SourceFile>()
-  job = mazes.random_job(edit rng)
-  for version in 0..6 {
-    app = mazes.random_app(edit rng)
+// The screen that the article tells someone with this version to start on.
+fn start_for(version: Str, markdown: Str) -> Text? {
+  line = try markdown.lines().first_where(line => line.ends_with("leave it and go on."))
+  sentences = line.split_text(". ").filter(sentence => {
+    sentence.starts_with("Start") or sentence.contains("**{version}**")
+  })
+
+  [mine] = sentences else return none
+  Text(try (try mine.cut_text(" on the **").1).strip_suffix("** screen"))
+}
+
+fn draft_for(apps: [App], job: Job) -> Draft {
+  var files = List<SourceFile>()
+  for version, app in apps {
     text = model_files.map_text(app, "V{version}")
     files.push(SourceFile { name: "{version}.map", kind: :map, text })
-    apps.push(app)
   }
 
   files.push(SourceFile { name: "desk.tasks", kind: :tasks, text: model_files.task_text(job) })
   sources = load(files)
-  draft = sources.draft(sources.tasks[0])
+  sources.draft(sources.tasks[0])
+}
+
+// Follows the article in each version, and expects the best route wherever there's one.
+fn expect_best_routes(apps: [App], job: Job, draft: Draft) {
   for version, app in apps {
     if read_as("V{version}", draft.markdown) is some(steps) {
       cost = app.follow(job, steps)
       expect cost is not none and cost == app.least_cost(job)
+      expect steps.is_empty() or start_for("V{version}", draft.markdown) == app.pages[0].name
     } else {
       expect app.least_cost(job) is none
     }
   }
 
   expect draft.gaps.size == apps.count(app => app.least_cost(job) is none)
+}
+
+test "following the article's text does the task in each version that allows it" (seed: u64) {
+  var rng = random.new(seed), apps = List<App>()
+  job = mazes.random_job(edit rng)
+  for _ in 0..6 { apps.push(mazes.random_app(edit rng)) }
+  expect_best_routes(apps, job, draft_for(apps, job))
+}
+
+// Some versions, each a near copy of an earlier one, and a job that the first can do.
+fn random_family(edit rng: random.Rng) -> (List<App>, Job) {
+  var apps: List<App> = [trees.random_app(edit rng, 6, 5)]
+  for _ in 0..rng.between(2, 6) {
+    apps.push(trees.next_version(edit rng, apps[rng.below(apps.size)]))
+  }
+
+  goal_count = rng.between(3, 5)
+  (apps, trees.random_job(edit rng, apps[0], goal_count))
+}
+
+test "following the article's text does the task in versions that are near copies" (seed: u64) {
+  var rng = random.new(seed)
+  (apps, job) = random_family(edit rng)
+  expect_best_routes(apps, job, draft_for(apps, job))
+}
+
+// The outer list of steps, with B for a branch and s for a run of shared steps.
+fn shape_of(markdown: Str) -> Text {
+  var shape = ""
+  for line in markdown.lines().filter(line => line.cut('.').0.to_int() is not none) {
+    if line.ends_with("your version.") {
+      shape.add("B")
+    } else if not shape.ends_with("s") {
+      shape.add("s")
+    }
+  }
+
+  shape
+}
+
+test "near copies give shared steps before, between and after branches, and every other layout" {
+  var rng = random.new(1), articles = List<Text>()
+  for _ in 0..200 {
+    (apps, job) = random_family(edit rng)
+    articles.push(draft_for(apps, job).markdown)
+  }
+
+  expect articles.count(text => shape_of(text).contains("sBsBs")) >= 10
+  for layout in [", skip this step.", ", start on the", "\n    - In", "There are no steps"] {
+    expect articles.count(text => text.contains(layout)) >= 10
+  }
 }
