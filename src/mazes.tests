@@ -28,6 +28,13 @@ pub fn random_app(edit rng: Rng) -> App {
     app.pages.push(page)
   }
 
+  // A map may only test a value that something sets. Nothing leads to this screen.
+  var unreachable = Page { name: "Unreachable" }
+  for number, sets in app.conditions() {
+    unreachable.controls.push(Control { label: "U{number}", kind: :button(Effect { sets }) })
+  }
+
+  app.pages.push(unreachable)
   app
 }
 

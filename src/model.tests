@@ -136,11 +136,11 @@ pub fn App.follow(self, job: Job, route: [Text]) -> Cost? {
   if job.is_done(readers) { cost } else { none }
 }
 
-// Tries everything, and returns the least cost of doing the job.
-pub fn App.least_cost(self, job: Job) -> Cost? {
+// Tries everything, and returns the least cost of each state that readers can be brought to.
+fn App.explore(self, job: Job) -> Map<Readers, Cost> {
   steps_by_page = @pages.map(page => page.steps())
   var costs = Map<Readers, Cost>(), waiting = Deque<(Readers, Cost)>()
-  waiting.push_back((try @start(job), (0, 0)))
+  if @start(job) is some(readers) { waiting.push_back((readers, (0, 0))) }
   while waiting.pop_front() is some((readers, cost)) {
     if costs.get(readers) is some(known) and known <= cost { continue }
     costs[readers] = cost
@@ -150,5 +150,22 @@ pub fn App.least_cost(self, job: Job) -> Cost? {
     }
   }
 
-  costs.filter_map((readers, cost) => if job.is_done(readers) { cost } else { none }).min()
+  costs
+}
+
+pub fn App.least_cost(self, job: Job) -> Cost? {
+  @explore(job).filter_map((readers, cost) => if job.is_done(readers) { cost } else { none }).min()
+}
+
+pub fn App.has_control_for(self, goal: Position) -> Bool {
+  @pages.any(page => page.steps().any(step => step.effect.sets == goal))
+}
+
+// Whether any steps bring all of the job's readers to where they can see such a control.
+pub fn App.can_reach_control_for(self, job: Job, goal: Position) -> Bool {
+  @explore(job).any((readers, _) => {
+    @pages[readers.page].steps().any(step => {
+      step.effect.sets == goal and readers.all_have(step.shown_when)
+    })
+  })
 }

@@ -9,12 +9,6 @@ pub fn map_text(app: App, version: Str) -> Text {
     lines.extend(page.controls.map(control => control_text(app, control)))
   }
 
-  // A map may only test a value that something sets. Nothing leads to this screen.
-  lines.push("screen \"Unreachable\"")
-  for number, position in app.conditions() {
-    lines.push("button \"U{number}\" sets {fact(position, "to")}")
-  }
-
   lines.join("\n")
 }
 

@@ -22,6 +22,12 @@ pub fn NoRoute.reason(self) -> Text {
   }
 }
 
+spec fn lacks_control(version: Version, goal: Fact) -> Bool {
+  every _, screen in version.screens {
+    every action in screen.actions { action.sets != goal }
+  }
+}
+
 // The search isn't proved, so each route that it proposes has to pass the check that is.
 pub fn find_route(version: Version, task: Task) -> List<Action> {
   claim every before: Settings {
@@ -29,6 +35,9 @@ pub fn find_route(version: Version, task: Task) -> List<Action> {
       route.does_task(version, task, before, result)
     }
   }
+
+  // The author is told that a control is missing only if the task needs it, and it is.
+  claim if fails :no_control(goal) { task.goals.has(goal) and lacks_control(version, goal) }
 
   steps = propose(version, task) catch reason {
     if task.audience is :admins or reason is :too_tangled { fail reason }

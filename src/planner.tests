@@ -1,6 +1,7 @@
 import random
 import ./mazes
-import ./samples { task_of, version_of }
+import ./model { App, Job }
+import ./samples { fact_of, task_of, version_of }
 import ./wording
 
 // The route's labels, with + or - after a switch that's turned on or off.
@@ -136,5 +137,32 @@ test "a route works for every reader, is found if there's one, and can't be bett
     } else {
       expect app.least_cost(job) is none
     }
+  }
+}
+
+// Whether a reason is true in the model. A goal that's blamed mustn't be one that holds already.
+fn is_true_of(reason: NoRoute, app: App, job: Job) -> Bool {
+  as_admin = Job { ..job, is_for_admins: true }
+  unmet = job.goals.filter(goal => not app.assumed.has(goal))
+  app.least_cost(job) is none and match reason {
+    :no_control(fact) => unmet.any(goal => fact_of(goal) == fact and not app.has_control_for(goal))
+    :out_of_reach(fact) => unmet.any(goal => {
+      fact_of(goal) == fact
+        and app.has_control_for(goal)
+        and not app.can_reach_control_for(as_admin, goal)
+    })
+    :admins_only => app.least_cost(as_admin) is not none
+    :no_order => app.least_cost(as_admin) is none and unmet.all(goal => app.has_control_for(goal))
+    :too_tangled => false
+  }
+}
+
+test "the reason given for having no route is true" (seed: u64) {
+  var rng = random.new(seed)
+  for _ in 0..50 {
+    app = mazes.random_app(edit rng)
+    job = mazes.random_job(edit rng)
+    (version, task) = samples.parsed(app, job)
+    _ = find_route(version, task) catch reason { expect is_true_of(reason, app, job) }
   }
 }

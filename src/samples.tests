@@ -1,8 +1,8 @@
 // Helpers that several modules' tests share.
 import ./map_file
-import ./model { App, Job }
+import ./model { App, Job, Position }
 import ./model_files
-import ./screens { Version }
+import ./screens { Fact, Version }
 import ./task_list { Task }
 
 // Reads a map that has no `version` line.
@@ -21,4 +21,8 @@ pub fn parsed(app: App, job: Job) -> (Version, Task) {
   var tasks = List<Task>()
   task_list.parse_into(edit tasks, model_files.task_text(job), [])
   (map_file.parse(model_files.map_text(app, "1")), tasks[0])
+}
+
+pub fn fact_of(position: Position) -> Fact {
+  Fact { setting: "s{position.setting}", value: position.value.name }
 }
