@@ -42,8 +42,11 @@ pub fn find_route(version: Version, task: Task) -> List<Action> {
   steps = propose(version, task) catch reason {
     if task.audience is :admins or reason is :too_tangled { fail reason }
 
-    // What stops even an administrator is the more useful thing to report.
-    _ = propose(version, Task { ..task, audience: :admins })
+    // What stops even an administrator is the more useful thing to report, if it can be found.
+    _ = propose(version, Task { ..task, audience: :admins }) catch for_admins {
+      fail if for_admins is :too_tangled { reason } else { for_admins }
+    }
+
     fail NoRoute.admins_only
   }
 

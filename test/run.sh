@@ -51,3 +51,11 @@ printf 'task last "Last"\nleave r29 on\n' > rings/desk.tasks
 
 expect_exit 1 "$PROGRAM" show rings last
 expect_text err 'the search gave up'
+
+# Behind an administrator's screen, the same switches are known to be out of reach for staff.
+sed 's/^screen "Home"$/&\nbutton "Console" opens "Console"\nscreen "Console" for admins/' \
+  rings/1.map > locked.map
+mv locked.map rings/1.map
+
+expect_exit 1 "$PROGRAM" show rings last
+expect_text err 'no control that sets `r29` to `on` can be reached'
