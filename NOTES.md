@@ -12,8 +12,8 @@
   that remain. It doesn't undo them, since it can't know what the reader had before.
 - **How short is a short route?** It has the fewest changes to other settings, and then the fewest
   steps. If a task has too many settings for that search (roughly a dozen, or fewer on a map with
-  hundreds of screens), the route goes from one setting to the nearest next one, and may not be the
-  best. On a map that's built like a puzzle, that search can give up too, and says so.
+  hundreds of screens), the route goes from one setting to a near one, and may not be the best on
+  either count. On a map that's built like a puzzle, that search can give up too, and says so.
 
 ## Rules that must always hold
 1. Every step names a control that I can see at that point, in my version.
@@ -28,6 +28,8 @@
 - Versions are listed in the order of their files' names. Hidden files and subfolders' files are
   ignored, and an extension's case doesn't matter.
 - Settings on one screen are made in the order that the task lists them, where that costs no steps.
+  A route's steps are moved for that, but it isn't given other controls, and its trips to other
+  screens stay in their order.
 - A step outside a branch is shared by every version that has steps. Branches don't nest, so inside
   one, versions share a passage only if they agree on all of it.
 - One shared step between two branches is repeated inside a single branch instead.

@@ -66,9 +66,13 @@ fn Control.step(self, words: Str, effect: Effect) -> Step {
   Step { words, shown_when: @shown_when, effect }
 }
 
+pub fn Control.can_set(self, position: Position) -> Bool {
+  @steps().any(step => step.effect.sets == position)
+}
+
 fn Page.steps(self) -> List<Step> { @controls.flat_map(control => control.steps()) }
 
-fn Page.needs_saving(self) -> Bool {
+pub fn Page.needs_saving(self) -> Bool {
   @controls.any(control => {
     control.kind is :button(effect) | :menu(effect) | :tab(effect) and effect.saves
   })
@@ -124,16 +128,54 @@ fn Job.cost_with(self, cost: Cost, step: Step) -> Cost {
   (cost.0 + if is_other { 1 } else { 0 }, cost.1 + 1)
 }
 
+pub data Change { step: Size, page: Int, position: Position }
+
+pub data Walk {
+  cost: Cost = (0, 0),
+  steps: List<(Int, Text)> = [],  // Each step's page and words.
+  changes: List<Change> = [],     // Those that made a difference to some reader.
+  idle_steps: Int = 0,            // Those that only set what every reader had already.
+}
+
 // Follows the words of some steps. Returns none unless they do the job for every reader.
-pub fn App.follow(self, job: Job, route: [Text]) -> Cost? {
-  var readers = try @start(job), cost: Cost = (0, 0)
-  for words in route {
+pub fn App.walk(self, job: Job, route: [Text]) -> Walk? {
+  var readers = try @start(job), walk = Walk {}
+  for number, words in route {
     step = try @pages[readers.page].steps().first_where(step => step.words == words)
+    walk.steps.push((readers.page, words))
+    if step.effect.sets is some(position) and not readers.all_have([position]) {
+      walk.changes.push(Change { step: number, page: readers.page, position })
+    } else if step.effect.opens is none and not step.effect.saves {
+      walk.idle_steps += 1
+    }
+
     readers = try @press(job, readers, step)
-    cost = job.cost_with(cost, step)
+    walk.cost = job.cost_with(walk.cost, step)
   }
 
-  if job.is_done(readers) { cost } else { none }
+  if job.is_done(readers) { walk } else { none }
+}
+
+pub fn App.follow(self, job: Job, route: [Text]) -> Cost? { @walk(job, route)?.cost }
+
+// Every order in which the job's readers can take some steps.
+pub fn App.orders_of(self, job: Job, route: [Text]) -> List<List<Text>> {
+  @orders_from(job, @start(job) else return [], route)
+}
+
+fn App.orders_from(self, job: Job, readers: Readers, route: [Text]) -> List<List<Text>> {
+  if route.is_empty() { return [[]] }
+
+  var orders = List<List<Text>>()
+  for step in @pages[readers.page].steps() {
+    at = route.find(step.words) else continue
+    next = @press(job, readers, step) else continue
+    for rest in @orders_from(job, next, route[..at] + route[at + 1..]) {
+      orders.push([step.words] + rest)
+    }
+  }
+
+  orders
 }
 
 // Tries everything, and returns the least cost of each state that readers can be brought to.
@@ -158,7 +200,7 @@ pub fn App.least_cost(self, job: Job) -> Cost? {
 }
 
 pub fn App.has_control_for(self, goal: Position) -> Bool {
-  @pages.any(page => page.steps().any(step => step.effect.sets == goal))
+  @pages.any(page => page.controls.any(control => control.can_set(goal)))
 }
 
 // Whether any steps bring all of the job's readers to where they can see such a control.

@@ -1,5 +1,6 @@
 // Decides how a task is done in one version, or why it can't be.
 import ./moves
+import ./ordering
 import ./reach { Reach }
 import ./route { Settings }
 import ./screens { Action, Fact, Version }
@@ -70,7 +71,7 @@ fn propose(version: Version, task: Task) -> List<Action> {
   }
 
   match answer {
-    :found(steps) => steps
+    :found(steps) => ordering.in_task_order(version, task, steps)
     :impossible => fail NoRoute.no_order
     :gave_up => fail NoRoute.too_tangled
   }

@@ -130,10 +130,16 @@ fn Seen.add(edit self, need: Need) -> Bool {
 }
 
 fn steps_of(puzzle: Puzzle, expanded: [Tail], whole: Tail) -> List<Action> {
-  var steps = List<Action>(), next = whole.link
+  var steps = List<Action>(), holding = puzzle.assumed, next = whole.link
   while next is some(link) {
-    steps.push(puzzle.moves[link.move].action)
+    move = puzzle.moves[link.move]
     next = expanded[link.rest].link
+
+    // A greedy search may choose a step before it knows that an earlier one does the same.
+    is_news = move.achieves is some(fact) and not holding.has(fact)
+    if is_news or move.action.saves or move.action.opens is not none { steps.push(move.action) }
+    holding.remove_all(move.undoes)
+    if move.achieves is some(fact) { holding.add(fact) }
   }
 
   steps

@@ -1,6 +1,8 @@
 import random
 import ./mazes
+import ./model { App, Cost, Job }
 import ./samples { task_of, version_of }
+import ./trees
 import ./wording
 
 test "the greedy search finds a working route whenever there's one" (seed: u64) {
@@ -13,11 +15,98 @@ test "the greedy search finds a working route whenever there's one" (seed: u64) 
     puzzle = moves.puzzle_for(version, task) else continue
     answer = search(puzzle, Reach(puzzle), :greedy, 1_000_000_000)
     if answer is :found(steps) {
-      expect app.follow(job, steps.map(step => wording.step(step))) is not none
+      expect app.walk(job, steps.map(step => wording.step(step)))?.idle_steps == 0
     } else {
       expect answer is :impossible and app.least_cost(job) is none
     }
   }
+}
+
+test "the greedy search doesn't make a setting that an earlier step has made" {
+  version = version_of("""
+    screen "Setup"
+      switch "Terms" sets terms
+      button "Finish" sets tips to off saves
+      button "Next" opens "Options" when terms is on
+    screen "Options"
+      switch "Tips" sets tips
+      switch "Labs" sets labs when tips is off
+      switch "Trace" sets trace when labs is on
+    """)
+
+  puzzle = moves.puzzle_for(version, task_of("trace on, tips off")) else panic("it's for staff")
+  :found(steps) = search(puzzle, Reach(puzzle), :greedy, 1_000_000) else panic("no route")
+  expect steps.map(step => step.label) == ["Terms", "Finish", "Next", "Labs", "Trace"]
+}
+
+// The cost of the route that a search finds, if it finds one.
+fn cost_by(strategy: Strategy, app: App, job: Job) -> Cost? {
+  (version, task) = samples.parsed(app, job)
+  puzzle = try moves.puzzle_for(version, task)
+  :found(steps) = search(puzzle, Reach(puzzle), strategy, 1_000_000_000) else return none
+  app.follow(job, steps.map(step => wording.step(step))) else panic("the route doesn't do the job")
+}
+
+test "in a large tree, the exact search finds the best route" (seed: u64) {
+  var rng = random.new(seed)
+  app = trees.random_app(edit rng, 25, 75)
+  job = trees.random_job(edit rng, app, 4)
+  expect cost_by(:exact, app, job) == trees.least_cost(app, job)
+}
+
+test "in a large tree, the greedy search changes only the other settings that it has to" (
+  seed: u64,
+) {
+  var rng = random.new(seed)
+  app = trees.random_app(edit rng, 25, 75)
+  job = trees.random_job(edit rng, app, 12)
+  cost = cost_by(:greedy, app, job)
+  expect cost is some((changes, _)) and changes == trees.least_cost(app, job).0
+  expect cost_by(:greedy, trees.with_costly_shortcuts(edit rng, app), job) == cost
+}
+
+// How some greedy routes compare with the best ones.
+data Shortfall { percent_in_all: Int, percent_at_worst: Int, avoidable_changes: Int }
+
+fn shortfall(costs: [(Cost, Cost)]) -> Shortfall {
+  percents = costs.map(((greedy, best)) => (100 * greedy.1).ceil_div(best.1))
+  Shortfall {
+    percent_in_all: (100 * costs.sum(((greedy, _)) => greedy.1)).ceil_div(
+      costs.sum(((_, best)) => best.1)
+    ),
+    percent_at_worst: percents.max() else panic("there are no routes"),
+    avoidable_changes: costs.sum(((greedy, best)) => greedy.0 - best.0),
+  }
+}
+
+// A greedy route has no tight limit that holds for every map. So these two tests draw the same maps
+// each time, and hold the search to the figures that README.md gives for them.
+test "in large trees, greedy routes are little longer than the best" {
+  var rng = random.new(1), costs = List<(Cost, Cost)>()
+  for _ in 0..500 {
+    app = trees.random_app(edit rng, 25, 75)
+    job = trees.random_job(edit rng, app, 12)
+    greedy = cost_by(:greedy, app, job) else panic("a tree has a route for any job")
+    costs.push((greedy, trees.least_cost(app, job)))
+  }
+
+  found = shortfall(costs)
+  expect found.percent_in_all <= 109 and found.percent_at_worst <= 128
+}
+
+test "in small tangled maps, greedy routes are seldom worse than the best" {
+  var rng = random.new(1), costs = List<(Cost, Cost)>()
+  while costs.size < 1000 {
+    app = mazes.random_app(edit rng)
+    job = mazes.random_job(edit rng)
+    if app.least_cost(job) is some(best) and best.1 > 1 {
+      costs.push((cost_by(:greedy, app, job) else panic("the model found a route"), best))
+    }
+  }
+
+  found = shortfall(costs)
+  expect found.percent_in_all <= 103 and found.percent_at_worst <= 234
+  expect found.avoidable_changes <= 20
 }
 
 // Thirty switches that a master switch reveals, and two that hide each other.

@@ -1,7 +1,7 @@
 // Draws applications that are laid out as real ones are. The screens form a tree with a way back
 // from each, every setting has one control, and a control may be revealed by the one before it.
 import random { Rng }
-import ./model { App, Control, Effect, Job, Kind, ListOption, Page, Position }
+import ./model { App, Control, Cost, Effect, Job, Kind, ListOption, Page, Position }
 
 pub fn random_app(edit rng: Rng, page_count: Int, setting_count: Int) -> App {
   var app = App { pages: List.filled_by(page_count, at => Page { name: "P{at}" }), values: [] }
@@ -75,4 +75,47 @@ pub fn next_version(edit rng: Rng, app: App) -> App {
   }
 
   next
+}
+
+// The least cost of a job in a tree, worked out with no search, so that the tree can be large.
+pub fn least_cost(app: App, job: Job) -> Cost {
+  var changes = Set.of(job.goals), visited = Set<Int>(), save_count = 0, deepest = 0
+  for at, page in app.pages {
+    var is_needed = false
+    for control in reverse page.controls {
+      if changes.any(change => control.can_set(change)) {
+        changes.extend(control.shown_when)
+        is_needed = true
+      }
+    }
+
+    if not is_needed { continue }
+    if page.needs_saving() { save_count += 1 }
+    visited.extend(way_to(app, at))
+    deepest = max(deepest, way_to(app, at).size)
+  }
+
+  // A route enters and leaves each screen once, except that it can end on the deepest.
+  move_count = 2 * visited.size - deepest
+  (changes.count(change => not job.lists(change.setting)), move_count + changes.size + save_count)
+}
+
+// The screens that are opened on the way from the first to this one.
+fn way_to(app: App, at: Int) -> List<Int> {
+  back = app.pages[at].controls.first_where(control => control.label == "Back") else return []
+  :button(Effect { opens: some(parent), .. }) = back.kind else panic("Back opens a screen")
+  way_to(app, parent) + [at]
+}
+
+// Adds buttons that jump between screens, but change a setting that no job for `app` lists.
+pub fn with_costly_shortcuts(edit rng: Rng, app: App) -> App {
+  var tempting = app
+  tempting.values.push([:on, :off])
+  sets = Position { setting: app.values.size, value: :off }
+  for edit page in tempting.pages {
+    jump = Effect { sets, saves: page.needs_saving(), opens: rng.below(app.pages.size) }
+    page.controls.push(Control { label: "Jump", kind: :button(jump) })
+  }
+
+  tempting
 }

@@ -1,0 +1,111 @@
+import random
+import ./mazes
+import ./model { App, Change, Job, Position, Walk }
+import ./moves
+import ./planner
+import ./reach { Reach }
+import ./samples { task_of, version_of }
+import ./search
+import ./trees
+import ./wording
+
+fn labels_for(goals: Str) -> Text {
+  version = version_of("""
+    screen "Home"
+      switch "Sounds" sets sounds
+      switch "Volume" sets volume when sounds is on
+      switch "Sync" sets sync
+      switch "Advanced" sets advanced when sync is on
+      switch "Photos" sets photos when advanced is on
+    """)
+
+  planner.find_route(version, task_of(goals)).map(step => step.label).join(" ")
+}
+
+test labels_for {
+  "sounds on, sync on, photos on" => "Sounds Sync Advanced Photos"
+  "volume on, sync on, photos on" => "Sounds Volume Sync Advanced Photos"
+  "photos on, sync on, sounds on" => "Sync Advanced Photos Sounds"
+}
+
+// The change that leaves a goal met, unless it's met all along.
+fn making(walk: Walk, goal: Position) -> Change? {
+  walk.changes.last_where(change => change.position == goal)
+}
+
+// The pairs of goals that are made on one screen, but not in the job's order.
+fn misordered(job: Job, walk: Walk) -> Set<(Position, Position)> {
+  made = job.goals.filter_map(goal => making(walk, goal))
+  var pairs = Set<(Position, Position)>()
+  for number, second in made {
+    for first in made[..number] {
+      if first.page == second.page and first.step > second.step {
+        pairs.add((first.position, second.position))
+      }
+    }
+  }
+
+  pairs
+}
+
+fn steps_for_goals(job: Job, walk: Walk) -> List<(Int, Text)?> {
+  job.goals.map(goal => making(walk, goal).map(change => walk.steps[change.step]))
+}
+
+// Whether one of these other routes puts some goals in order, and takes none out of it.
+fn is_bettered(app: App, job: Job, steps: [Text], others: [List<Text>]) -> Bool {
+  walk = app.walk(job, steps) else panic("the route doesn't do the job")
+  pairs = misordered(job, walk)
+  not pairs.is_empty() and others.filter_map(other => app.walk(job, other)).any(other => {
+    left = misordered(job, other)
+    left.size < pairs.size
+      and pairs.has_all(left)
+      and other.steps.sorted() == walk.steps.sorted()  // Two screens may have the same label.
+      and steps_for_goals(job, other) == steps_for_goals(job, walk)
+  })
+}
+
+// Every way to move one of the steps that make the goals.
+fn with_one_goal_moved(app: App, job: Job, steps: [Text]) -> List<List<Text>> {
+  walk = app.walk(job, steps) else panic("the route doesn't do the job")
+  var routes = List<List<Text>>()
+  for from in job.goals.filter_map(goal => making(walk, goal)?.step) {
+    rest = steps[..from] + steps[from + 1..]
+    for to in 0..steps.size { routes.push(rest[..to] + [steps[from]] + rest[to..]) }
+  }
+
+  routes
+}
+
+// The planner's route, and the one that it would give if it had to fall back on the greedy search.
+fn both_routes(app: App, job: Job) -> List<List<Text>> {
+  (version, task) = samples.parsed(app, job)
+  best = planner.find_route(version, task) catch _ { return [] }
+  puzzle = moves.puzzle_for(version, task) else panic("there's a route")
+  :found(greedy) =
+    search.search(puzzle, Reach(puzzle), :greedy, 1_000_000_000) else panic("there's a route")
+
+  [best, in_task_order(version, task, greedy)].map(steps => steps.map(step => wording.step(step)))
+}
+
+test "in a tree of screens, no order of a route's steps is nearer to the task's" (seed: u64) {
+  var rng = random.new(seed)
+  for _ in 0..10 {
+    app = trees.random_app(edit rng, 3, 7)
+    job = trees.random_job(edit rng, app, 4)
+    for steps in both_routes(app, job) {
+      expect not is_bettered(app, job, steps, app.orders_of(job, steps))
+    }
+  }
+}
+
+test "in any map, moving a goal's step brings a route no nearer to the task's order" (seed: u64) {
+  var rng = random.new(seed)
+  for _ in 0..100 {
+    app = mazes.random_app(edit rng)
+    job = mazes.random_job(edit rng)
+    for steps in both_routes(app, job) {
+      expect not is_bettered(app, job, steps, with_one_goal_moved(app, job, steps))
+    }
+  }
+}
