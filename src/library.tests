@@ -61,11 +61,30 @@ fn expect_best_routes(apps: [App], job: Job, draft: Draft) {
   expect draft.gaps.size == apps.count(app => app.least_cost(job) is none)
 }
 
+// Expects a note for each other setting that following the article leaves changed, and no more.
+fn expect_notes(apps: [App], job: Job, draft: Draft) {
+  var notes = List<Text>()
+  for version, app in apps {
+    steps = read_as("V{version}", draft.markdown) else continue
+    changes = (app.walk(job, steps) else panic("the steps don't do the job")).changes
+    for setting in 0..app.values.size {
+      left =
+        changes.last_where(change => change.position.setting == setting)?.position else continue
+      if job.lists(setting) or app.assumed.has(left) { continue }
+      notes.push("job: the steps for \"V{version}\" also set `s{setting}` to `{left.value.name}`")
+    }
+  }
+
+  expect draft.notes.sorted() == notes.sorted()
+}
+
 test "following the article's text does the task in each version that allows it" (seed: u64) {
   var rng = random.new(seed), apps = List<App>()
   job = mazes.random_job(edit rng)
   for _ in 0..6 { apps.push(mazes.random_app(edit rng)) }
-  expect_best_routes(apps, job, draft_for(apps, job))
+  draft = draft_for(apps, job)
+  expect_best_routes(apps, job, draft)
+  expect_notes(apps, job, draft)
 }
 
 // Some versions, each a near copy of an earlier one, and a job that the first can do.
@@ -82,7 +101,9 @@ fn random_family(edit rng: random.Rng) -> (List<App>, Job) {
 test "following the article's text does the task in versions that are near copies" (seed: u64) {
   var rng = random.new(seed)
   (apps, job) = random_family(edit rng)
-  expect_best_routes(apps, job, draft_for(apps, job))
+  draft = draft_for(apps, job)
+  expect_best_routes(apps, job, draft)
+  expect_notes(apps, job, draft)
 }
 
 // The outer list of steps, with B for a branch and s for a run of shared steps.

@@ -17,7 +17,7 @@ spec fn screen_after(version: Version, steps: [Action]) -> Text {
   last.opens else screen_after(version, steps[..steps.size - 1])
 }
 
-spec fn holds_after(before: Settings, steps: [Action], fact: Fact) -> Bool {
+pub spec fn holds_after(before: Settings, steps: [Action], fact: Fact) -> Bool {
   last = steps.last() else return before.get(fact.setting) == fact.value
   if last.sets is some(change) and change.setting == fact.setting {
     change.value == fact.value
