@@ -2,7 +2,7 @@
 import ./merge { Part }
 import ./screens { Action }
 import ./task_list { Task }
-import ./wording { bold, escape }
+import ./wording { bold, escape, list_of }
 
 // How the task is done in one version.
 pub data Plan { version: Text, start: Text, steps: List<Action>? }
@@ -85,12 +85,4 @@ fn numbered_steps(parts: [Part], names: [Text]) -> Text {
   }
 
   lines.join("\n")
-}
-
-fn list_of(names: [Text]) -> Text {
-  require not names.is_empty()
-
-  var items = names.map(name => bold(name))
-  last = items.remove(items.size - 1)
-  if items.is_empty() { last } else { "{items.join(", ")} and {last}" }
 }

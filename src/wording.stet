@@ -1,34 +1,90 @@
 // The words of a step, in Markdown.
+import ./emphasis { appears_as, has_bold }
 import ./screens { Action }
 
 pub fn step(action: Action) -> Text {
+  // A step names its control, and any option, just as the map does, and nothing else.
+  claim if action.gesture is :choose(option) {
+    has_bold(result, [action.label, option])
+  } else {
+    has_bold(result, [action.label])
+  }
+
+  claim not result.has('\n')
+
   label = bold(action.label)
   match action.gesture {
-    :click => "Click {label}."
-    :open_menu => "Open the {label} menu."
-    :select_tab => "Select the {label} tab."
-    :turn_on => "Turn on {label}."
-    :turn_off => "Turn off {label}."
-    :tick => "Select the {label} checkbox."
-    :untick => "Clear the {label} checkbox."
-    :choose(option) => "In the {label} list, choose {bold(option)}."
+    :click => sentence("Click ", label, ".")
+    :open_menu => sentence("Open the ", label, " menu.")
+    :select_tab => sentence("Select the ", label, " tab.")
+    :turn_on => sentence("Turn on ", label, ".")
+    :turn_off => sentence("Turn off ", label, ".")
+    :tick => sentence("Select the ", label, " checkbox.")
+    :untick => sentence("Clear the ", label, " checkbox.")
+    :choose(option) => {
+      list = sentence("In the ", label, " list, ")
+      choice = sentence("choose ", bold(option), ".")
+      proof emphasis.joined(list, choice)
+      list + choice
+    }
   }
 }
 
-pub fn bold(text: Str) -> Text { "**{escape(text)}**" }
+// Puts plain words around some Markdown.
+pub fn sentence(before: Str, markdown: Str, after: Str) -> Text {
+  proved require not before.has('*') and not after.has('*')
+  proved require has_bold(markdown, emphasis.bold_phrases(markdown))
+  claim result == before + markdown + after and has_bold(result, emphasis.bold_phrases(markdown))
+
+  proof emphasis.framed(before, markdown, after)
+  "{before}{markdown}{after}"
+}
+
+// Such as "**A**, **B** and **C**".
+pub fn list_of(names: [Text]) -> Text {
+  require not names.is_empty()
+  claim has_bold(result, names) and not result.has('\n')
+
+  var list = ""
+  for at, name in names {
+    invariant has_bold(list, names[..at]) and not list.has('\n')
+
+    separator = if at == 0 { "" } else if at < names.size - 1 { ", " } else { " and " }
+    item = sentence(separator, bold(name), "")
+    proof emphasis.joined(list, item)
+    list.add(item)
+  }
+
+  list
+}
+
+pub fn bold(text: Str) -> Text {
+  claim has_bold(result, [text]) and not result.has('\n')
+
+  escaped = escape(text)
+  proof emphasis.in_stars(escaped, text)
+  "**{escaped}**"
+}
 
 // Makes text appear as it's written, in the middle of a line of Markdown.
 pub fn escape(text: Str) -> Text {
-  var escaped = ""
-  for c in text.chars {
-    if c is '\\' | '`' | '*' | '_' | '[' | ']' | '<' | '>' | '&' | '~' | '#' | '|' | '$' {
+  require not text.has('\n')
+  claim appears_as(result, text) and not result.has('\n')
+
+  var escaped = List<u8>()
+  proof emphasis.appears_empty()
+  for at, byte in text.bytes {
+    invariant appears_as(escaped, text.bytes[..at]) and not escaped.has('\n')
+
+    proof emphasis.appears_with(escaped, text.bytes[..at], byte)
+    if byte is '\\' | '`' | '*' | '_' | '[' | ']' | '<' | '>' | '&' | '~' | '#' | '|' | '$' {
       escaped.push('\\')
     }
 
-    escaped.push_char(c)
+    escaped.push(byte)
   }
 
-  escaped
+  escaped.into_text() else panic("a backslash only goes before an ASCII character")
 }
 
 expect bold("Café") == "**Café**"
