@@ -1,5 +1,5 @@
 // Writes one task's article, in Markdown.
-import ./merge { Part }
+import ./layout
 import ./screens { Action }
 import ./task_list { Task }
 import ./wording { bold, escape, list_of }
@@ -8,9 +8,18 @@ import ./wording { bold, escape, list_of }
 pub data Plan { version: Text, start: Text, steps: List<Action>? }
 
 pub fn render(task: Task, plans: [Plan]) -> Text {
+  proved require layout.are_distinct(plans.map(plan => plan.version))
+
   var with_steps = List<Plan>(), routes = List<List<Text>>()
   var already_done = List<Text>(), missing = List<Text>()
-  for plan in plans {
+  for at, plan in plans {
+    invariant routes.size == with_steps.size
+    invariant layout.are_distinct(with_steps.map(kept => kept.version))
+    invariant every kept in with_steps { plans[..at].has(kept) }
+    invariant every route in routes {
+      every step in route { layout.is_one_step(step) }
+    }
+
     match plan.steps {
       none => missing.push(plan.version)
       some([]) => already_done.push(plan.version)
@@ -39,7 +48,7 @@ pub fn render(task: Task, plans: [Plan]) -> Text {
     blocks.push(
       "{where_to_start(with_steps)} If a setting is already as a step says, leave it and go on."
     )
-    blocks.push(numbered_steps(merge.merge(routes), names))
+    blocks.push(layout.numbered_steps(names, routes).join("\n"))
   }
 
   "{blocks.join("\n\n")}\n"
@@ -57,32 +66,4 @@ fn where_to_start(plans: [Plan]) -> Text {
       "{opening} on the {bold(start)} screen."
     })
     .join(" ")
-}
-
-// A branch takes one number, so that the steps after it have the same numbers in every version.
-fn numbered_steps(parts: [Part], names: [Text]) -> Text {
-  var lines = List<Text>(), number = 0
-  for part in parts {
-    if part.passages is [shared] {
-      for step in shared.steps {
-        number += 1
-        lines.push("{number}. {step}")
-      }
-
-      continue
-    }
-
-    number += 1
-    marker = "{number}. "
-    indent = " ".repeat(marker.size)  // Markdown nests a list only if it's indented this far.
-    lines.push("{marker}Follow the steps for your version.")
-    for passage in part.passages {
-      versions = list_of(passage.versions.map(version => names[version]))
-      ending = if passage.steps.is_empty() { ", skip this step." } else { ":" }
-      lines.push("{indent}- In {versions}{ending}")
-      for index, step in passage.steps { lines.push("{indent}  {index + 1}. {step}") }
-    }
-  }
-
-  lines.join("\n")
 }

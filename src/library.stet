@@ -1,12 +1,15 @@
 // All the maps and tasks that a service desk keeps in one folder.
 import ./article { Plan }
+import ./layout
 import ./map_file
 import ./planner
 import ./screens { Version }
 import ./source { Mistake }
 import ./task_list { Task }
 
-pub data Library { versions: List<Version>, tasks: List<Task> }
+pub type Library { versions: List<Version>, pub readonly tasks: List<Task> }
+  // A version's name is all that a reader has to go by.
+  claim layout.are_distinct(@versions.map(version => version.name))
 
 pub type FileKind = map | tasks
 
@@ -25,6 +28,8 @@ pub fn kind_of(file_name: Str) -> FileKind? {
 pub fn load(files: [SourceFile]) -> Library {
   var versions = List<Version>(), names = List<Text>(), tasks = List<Task>()
   for file in files {
+    invariant names == versions.map(version => version.name) and layout.are_distinct(names)
+
     if file.kind is not :map { continue }
     version = map_file.parse(file.text) catch mistake { fail error_in(file, mistake) }
     if names.has(version.name) {
@@ -64,7 +69,9 @@ pub data Draft {
 
 pub fn Library.draft(self, task: Task) -> Draft {
   var plans = List<Plan>(), gaps = List<Text>(), notes = List<Text>()
-  for version in @versions {
+  for at, version in @versions {
+    invariant plans.size == at and every i in 0..at { plans[i].version == @versions[i].name }
+
     var plan = Plan { version: version.name, start: version.start, steps: none }
     if not task.skipped.has(version.name) {
       plan.steps = planner.find_route(version, task) catch e {

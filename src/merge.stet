@@ -28,6 +28,14 @@ pub spec fn names_once(part: Part, version: Size) -> Bool {
     }
 }
 
+pub spec fn has_only_steps_of(part: Part, routes: [List<Text>]) -> Bool {
+  every passage in part.passages {
+    every step in passage.steps {
+      any route in routes { route.has(step) }
+    }
+  }
+}
+
 pub fn merge(routes: [List<Text>]) -> List<Part> {
   // Rule 4. Everyone reads their own route, word for word, with nothing added, lost or moved.
   claim every version, route in routes { reading(result, version) == route }
@@ -36,6 +44,8 @@ pub fn merge(routes: [List<Text>]) -> List<Part> {
   claim every part in result {
     every version in 0..routes.size { names_once(part, version) }
   }
+
+  claim every part in result { has_only_steps_of(part, routes) }
 
   var parts = List<Part>(), start: Cut = List.filled(routes.size, 0)
   for end in cuts_around_shared_steps(routes) {
@@ -51,11 +61,13 @@ pub fn merge(routes: [List<Text>]) -> List<Part> {
 }
 
 spec fn is_merged_up_to(parts: [Part], routes: [List<Text>], cut: [Size]) -> Bool {
-  cut.size == routes.size and every version, route in routes {
-    cut[version] <= route.size
-      and reading(parts, version) == route[..cut[version]]
-      and every part in parts { names_once(part, version) }
-  }
+  cut.size == routes.size
+    and (every part in parts { has_only_steps_of(part, routes) })
+    and every version, route in routes {
+      cut[version] <= route.size
+        and reading(parts, version) == route[..cut[version]]
+        and every part in parts { names_once(part, version) }
+    }
 }
 
 fn add_part(edit parts: List<Part>, routes: [List<Text>], start: Cut, end: Cut) {
@@ -86,8 +98,11 @@ fn group(stretches: [List<Text>]) -> Part {
     steps_in(result, version) == steps and names_once(result, version)
   }
 
+  claim every passage in result.passages { stretches.has(passage.steps) }
+
   var passages = List<Passage>()
   for version, steps in stretches {
+    invariant every passage in passages { stretches.has(passage.steps) }
     invariant every passage in passages {
       every v in passage.versions { v < version and stretches[v] == passage.steps }
     }

@@ -1,5 +1,6 @@
 // The words of a step, in Markdown.
 import ./emphasis { appears_as, has_bold }
+import ./reader
 import ./screens { Action }
 
 pub fn step(action: Action) -> Text {
@@ -10,7 +11,7 @@ pub fn step(action: Action) -> Text {
     has_bold(result, [action.label])
   }
 
-  claim not result.has('\n')
+  claim not result.has('\n') and not reader.opens_branch(result)
 
   label = bold(action.label)
   match action.gesture {
