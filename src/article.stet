@@ -1,69 +1,150 @@
 // Writes one task's article, in Markdown.
 import ./layout
+import ./reader { Coverage, is_paragraph, kind_of, lines_of, takes, told }
 import ./screens { Action }
 import ./task_list { Task }
-import ./wording { bold, escape, list_of }
+import ./wording { bold, escape, list_of, sentence }
 
 // How the task is done in one version.
 pub data Plan { version: Text, start: Text, steps: List<Action>? }
 
+// Whether someone with this version is told to take just these steps, word for word.
+pub spec fn gives_route(lines: [List<u8>], version: Str, steps: [Action]) -> Bool {
+  if steps.is_empty() {
+    told(lines, version) == [:already_so]
+  } else {
+    told(lines, version) == [:has_steps] and takes(lines, version, words_of(steps))
+  }
+}
+
+pub spec fn says_no_steps(lines: [List<u8>], version: Str) -> Bool {
+  told(lines, version) == [:no_steps]
+}
+
+pub spec fn conveys(lines: [List<u8>], plan: Plan) -> Bool {
+  match plan.steps {
+    some(steps) => gives_route(lines, plan.version, steps)
+    none => says_no_steps(lines, plan.version)
+  }
+}
+
 pub fn render(task: Task, plans: [Plan]) -> Text {
   proved require layout.are_distinct(plans.map(plan => plan.version))
+  claim result.starts_with(opening(task))
+  claim every plan in plans { conveys(lines_of(result.bytes[opening(task).size..]), plan) }
 
-  var with_steps = List<Plan>(), routes = List<List<Text>>()
-  var already_done = List<Text>(), missing = List<Text>()
-  for at, plan in plans {
-    invariant routes.size == with_steps.size
-    invariant layout.are_distinct(with_steps.map(kept => kept.version))
-    invariant every kept in with_steps { plans[..at].has(kept) }
-    invariant every route in routes {
-      every step in route { layout.is_one_step(step) }
-    }
-
-    match plan.steps {
-      none => missing.push(plan.version)
-      some([]) => already_done.push(plan.version)
-      some(steps) => {
-        with_steps.push(plan)
-        routes.push(steps.map(step => wording.step(step)))
-      }
-    }
+  lines = instructions(plans)
+  prove if not lines.is_empty() { lines_of(lines.join("\n") + "\n") == lines } by {
+    reader.lines_read_back(lines)
   }
 
+  "{opening(task)}{lines.join("\n")}\n"
+}
+
+// The title and the intro, which are the author's words and the same for every version.
+pub fn opening(task: Task) -> Text {
   var blocks: List<Text> = ["# {escape(task.title)}"]
   blocks.extend(task.intro)
   if task.audience is :admins { blocks.push("You need to be an administrator to do this.") }
-
-  names = with_steps.map(plan => plan.version)
-  if not names.is_empty() { blocks.push("These steps are for {list_of(names)}.") }
-  if not already_done.is_empty() {
-    blocks.push("In {list_of(already_done)}, this is already so, and there's nothing to do.")
-  }
-
-  if not missing.is_empty() {
-    blocks.push("There are no steps for {list_of(missing)}. Ask the service desk for help.")
-  }
-
-  if not names.is_empty() {
-    blocks.push(
-      "{where_to_start(with_steps)} If a setting is already as a step says, leave it and go on."
-    )
-    blocks.push(layout.numbered_steps(names, routes).join("\n"))
-  }
-
   "{blocks.join("\n\n")}\n"
 }
 
-fn where_to_start(plans: [Plan]) -> Text {
-  var versions_by_start = Map<Text, List<Text>>()
-  for plan in plans {
-    versions_by_start.get_or_insert(plan.start, []).push(plan.version)
+// The lines that follow the opening. Each block has an empty one before it.
+fn instructions(plans: [Plan]) -> List<Text> {
+  proved require layout.are_distinct(plans.map(plan => plan.version))
+  claim every plan in plans { conveys(result, plan) }
+  claim every line in result { not line.has('\n') }
+
+  var lines = List<Text>()
+  add_statement(edit lines, plans, :has_steps)
+  add_statement(edit lines, plans, :already_so)
+  add_statement(edit lines, plans, :no_steps)
+
+  with_steps = plans_with(plans, :has_steps)
+  if with_steps.is_empty() { return lines }
+
+  add_paragraph(edit lines, how_to_start(with_steps))
+  lines.push("")
+  names = with_steps.map(plan => plan.version)
+  list = layout.numbered_steps(names, with_steps.map(plan => words_of(plan.steps else [])))
+  prove every plan in plans { conveys(lines + list, plan) } by {
+    reader.paragraphs_then_list(lines, list, plan.version)
   }
 
-  versions_by_start
-    .map((start, names) => {
-      opening = if versions_by_start.size == 1 { "Start" } else { "In {list_of(names)}, start" }
-      "{opening} on the {bold(start)} screen."
-    })
-    .join(" ")
+  lines + list
+}
+
+fn Plan.coverage(self) -> Coverage {
+  match @steps {
+    none => :no_steps
+    some([]) => :already_so
+    some(_) => :has_steps
+  }
+}
+
+fn plans_with(plans: [Plan], coverage: Coverage) -> List<Plan> {
+  proved require layout.are_distinct(plans.map(plan => plan.version))
+  claim layout.are_distinct(result.map(plan => plan.version))
+  claim every plan: Plan {
+    result.has(plan) == (plans.has(plan) and plan.coverage() == coverage)
+  }
+
+  plans.filter(plan => plan.coverage() == coverage)
+}
+
+fn words_of(steps: [Action]) -> List<Text> {
+  claim result.size == steps.size and every at, step in steps { result[at] == wording.step(step) }
+  claim every words in result { layout.is_one_step(words) }
+
+  steps.map(step => wording.step(step))
+}
+
+spec fn are_paragraphs(lines: [Text]) -> Bool {
+  every line in lines { is_paragraph(line) and not line.has('\n') }
+}
+
+fn add_statement(edit lines: List<Text>, plans: [Plan], coverage: Coverage) {
+  proved require layout.are_distinct(plans.map(plan => plan.version)) and are_paragraphs(lines)
+  claim are_paragraphs(lines) and every plan in plans {
+    told(lines, plan.version)
+      == told(old lines, plan.version) + if plan.coverage() == coverage { [coverage] } else { [] }
+  }
+
+  names = plans_with(plans, coverage).map(plan => plan.version)
+  prove every plan in plans { names.has(plan.version) == (plan.coverage() == coverage) }
+  if not names.is_empty() { add_paragraph(edit lines, statement(coverage, names)) }
+}
+
+fn add_paragraph(edit lines: List<Text>, paragraph: Str) {
+  lines.push("")
+  lines.push(paragraph)
+}
+
+fn statement(coverage: Coverage, names: [Text]) -> Text {
+  claim kind_of(result) == :statement(coverage, names) by { reader.unindented(result) }
+  claim not result.has('\n')
+
+  versions = list_of(names)
+  match coverage {
+    :has_steps => sentence("These steps are for ", versions, ".")
+    :already_so => sentence("In ", versions, ", this is already so, and there's nothing to do.")
+    :no_steps => sentence("There are no steps for ", versions, ". Ask the service desk for help.")
+  }
+}
+
+fn how_to_start(plans: [Plan]) -> Text {
+  claim kind_of(result) is :prose by { reader.unindented(result) }
+  claim not result.has('\n')
+
+  var starts = List<Text>(), text = ""
+  for plan in plans { starts.push_unique(plan.start) }
+  for start in starts {
+    invariant not text.has('\n') and (text.is_empty() or text[0] is 'S' | 'I')
+
+    names = plans.filter(plan => plan.start == start).map(plan => plan.version)
+    text.add(if starts.size == 1 { "Start" } else { "In {list_of(names)}, start" })
+    text.add(" on the {bold(start)} screen. ")
+  }
+
+  "{text}If a setting is already as a step says, leave it and go on."
 }

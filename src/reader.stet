@@ -98,3 +98,19 @@ pub spec fn progress(lines: [List<u8>], version: [u8]) -> Progress? {
 pub spec fn takes(lines: [List<u8>], version: [u8], steps: [List<u8>]) -> Bool {
   progress(lines, version) is some(end) and end.can_go_on() and end.steps == steps
 }
+
+// What the lines tell someone about their version, each time that they do.
+pub spec fn told(lines: [List<u8>], version: [u8]) -> [Coverage] {
+  last = lines.last() else return []
+  earlier = told(lines[..lines.size - 1], version)
+  if kind_of(last) is :statement(coverage, versions) and versions.has(version) {
+    earlier + [coverage]
+  } else {
+    earlier
+  }
+}
+
+// Every line ends with a line break.
+pub spec fn lines_of(text: [u8]) -> [List<u8>] {
+  if text.ends_with("\n") { text[..text.size - 1].parts('\n') } else { [] }
+}

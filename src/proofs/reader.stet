@@ -32,3 +32,34 @@ pub proof fn heading_reads_back(indent: [u8], text: [u8]) {
 
   indent_is_found(indent, text)
 }
+
+pub proof fn lines_read_back(lines: [List<u8>]) {
+  require lines.size > 0, every line in lines { not line.has('\n') }
+  claim lines.join("\n").parts('\n') == lines and lines_of(lines.join("\n") + "\n") == lines
+
+  earlier = lines[..lines.size - 1]
+  parts_join(earlier.join("\n"), '\n', lines[lines.size - 1])
+  if earlier.size > 0 { lines_read_back(earlier) }
+}
+
+pub spec fn is_paragraph(line: [u8]) -> Bool { kind_of(line) is :statement(_, _) | :prose }
+
+// Paragraphs above a list don't change how it's followed, and it doesn't change what they say.
+pub proof fn paragraphs_then_list(paragraphs: [List<u8>], list: [List<u8>], version: [u8]) {
+  require every line in paragraphs { is_paragraph(line) }
+  require every line in list { kind_of(line) is not :statement(_, _) }
+  claim progress(paragraphs + list, version) == progress(list, version)
+  claim told(paragraphs + list, version) == told(paragraphs, version)
+  decreases paragraphs.size + list.size
+
+  if list.size > 0 {
+    paragraphs_then_list(paragraphs, list[..list.size - 1], version)
+  } else if paragraphs.size > 0 {
+    paragraphs_then_list(paragraphs[..paragraphs.size - 1], list, version)
+  }
+}
+
+pub proof fn unindented(line: [u8]) {
+  require line.size > 0 and line[0] != ' '
+  claim line.find_where(byte => byte != ' ') == 0
+}
