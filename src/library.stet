@@ -2,8 +2,10 @@
 import ./article { Plan }
 import ./layout
 import ./map_file
-import ./planner
-import ./screens { Version }
+import ./planner { NoRoute }
+import ./reader
+import ./route { Settings }
+import ./screens { Action, Fact, Version }
 import ./source { Mistake }
 import ./task_list { Task }
 
@@ -67,27 +69,95 @@ pub data Draft {
   notes: List<Text>,  // What the steps change besides the task's settings.
 }
 
+// Rules 1 to 3, whatever a reader's settings were.
+spec fn works_for_everyone(version: Version, task: Task, steps: [Action]) -> Bool {
+  every before: Settings {
+    if route.fits_assumptions(version, before) { route.does_task(version, task, before, steps) }
+  }
+}
+
 pub fn Library.draft(self, task: Task) -> Draft {
+  spec lines = reader.lines_of(result.markdown.bytes[article.opening(task).size..])
+  claim result.markdown.starts_with(article.opening(task))
+
+  // Nobody is misled. Going by the article's text and their version's name, a reader either does
+  // the task, or is told that there are no steps.
+  claim every version in @versions {
+    article.says_no_steps(lines, version.name) or any steps: List<Action> {
+      article.gives_route(lines, version.name, steps) and works_for_everyone(version, task, steps)
+    }
+  }
+
+  // A route that's found is the one that's given, and the author hears what else it changes.
+  claim every version in @versions {
+    if not task.skipped.has(version.name) and planner.find_route(version, task) returns steps {
+      article.gives_route(lines, version.name, steps)
+        and every change in planner.side_effects(version, task, steps) {
+          result.notes.has(note_for(task, version, change))
+        }
+    }
+  }
+
+  // Rule 5. If there's none, the article says so, and its author is told why.
+  claim every version in @versions {
+    if task.skipped.has(version.name) {
+      article.says_no_steps(lines, version.name)
+    } else if planner.find_route(version, task) fails reason {
+      article.says_no_steps(lines, version.name) and result.gaps.has(gap_for(task, version, reason))
+    }
+  }
+
+  // The author is told of a gap only if there is one.
+  claim result.gaps.is_empty() or any version in @versions {
+    not task.skipped.has(version.name) and article.says_no_steps(lines, version.name)
+  }
+
   var plans = List<Plan>(), gaps = List<Text>(), notes = List<Text>()
   for at, version in @versions {
     invariant plans.size == at and every i in 0..at { plans[i].version == @versions[i].name }
+    invariant every i in 0..at {
+      if plans[i].steps is some(steps) { works_for_everyone(@versions[i], task, steps) }
+    }
+
+    invariant gaps.is_empty() or any i in 0..at {
+      not task.skipped.has(@versions[i].name) and plans[i].steps is none
+    }
+
+    invariant every i, done in @versions[..at] {
+      if task.skipped.has(done.name) {
+        plans[i].steps is none
+      } else if planner.find_route(done, task) returns steps {
+        plans[i].steps == steps and every change in planner.side_effects(done, task, steps) {
+          notes.has(note_for(task, done, change))
+        }
+      } else if planner.find_route(done, task) fails reason {
+        plans[i].steps is none and gaps.has(gap_for(task, done, reason))
+      }
+    }
 
     var plan = Plan { version: version.name, start: version.start, steps: none }
     if not task.skipped.has(version.name) {
-      plan.steps = planner.find_route(version, task) catch e {
-        gaps.push("{task.id}: no steps for \"{version.name}\": {e.reason()}")
+      plan.steps = planner.find_route(version, task) catch reason {
+        gaps.push(gap_for(task, version, reason))
         none
       }
     }
 
-    for change in planner.side_effects(version, task, plan.steps else []) {
-      notes.push(
-        "{task.id}: the steps for \"{version.name}\" also set `{change.setting}` to `{change.value}`"
-      )
+    if plan.steps is some(steps) {
+      changes = planner.side_effects(version, task, steps)
+      notes.append(changes.map(change => note_for(task, version, change)))
     }
 
     plans.push(plan)
   }
 
   Draft { markdown: article.render(task, plans), gaps, notes }
+}
+
+fn gap_for(task: Task, version: Version, no_route: NoRoute) -> Text {
+  "{task.id}: no steps for \"{version.name}\": {no_route.reason()}"
+}
+
+fn note_for(task: Task, version: Version, change: Fact) -> Text {
+  "{task.id}: the steps for \"{version.name}\" also set `{change.setting}` to `{change.value}`"
 }
