@@ -1,6 +1,7 @@
 // Writes one task's article, in Markdown.
+import ./emphasis
 import ./layout
-import ./reader { Coverage, is_paragraph, kind_of, lines_of, takes, told }
+import ./reader { Coverage, is_paragraph, kind_of, lines_of, start_for, takes, told }
 import ./screens { Action }
 import ./task_list { Task }
 import ./wording { bold, escape, list_of, sentence }
@@ -28,8 +29,12 @@ pub spec fn conveys(lines: [List<u8>], plan: Plan) -> Bool {
   }
 }
 
+pub spec fn has_distinct_names(plans: [Plan]) -> Bool {
+  layout.are_distinct(plans.map(plan => plan.version))
+}
+
 pub fn render(task: Task, plans: [Plan]) -> Text {
-  proved require layout.are_distinct(plans.map(plan => plan.version))
+  proved require has_distinct_names(plans)
   claim result.starts_with(opening(task))
   claim every plan in plans { conveys(lines_of(result.bytes[opening(task).size..]), plan) }
 
@@ -51,7 +56,7 @@ pub fn opening(task: Task) -> Text {
 
 // The lines that follow the opening. Each block has an empty one before it.
 fn instructions(plans: [Plan]) -> List<Text> {
-  proved require layout.are_distinct(plans.map(plan => plan.version))
+  proved require has_distinct_names(plans)
   claim every plan in plans { conveys(result, plan) }
   claim every line in result { not line.has('\n') }
 
@@ -83,8 +88,8 @@ fn Plan.coverage(self) -> Coverage {
 }
 
 fn plans_with(plans: [Plan], coverage: Coverage) -> List<Plan> {
-  proved require layout.are_distinct(plans.map(plan => plan.version))
-  claim layout.are_distinct(result.map(plan => plan.version))
+  proved require has_distinct_names(plans)
+  claim has_distinct_names(result)
   claim every plan: Plan {
     result.has(plan) == (plans.has(plan) and plan.coverage() == coverage)
   }
@@ -104,7 +109,7 @@ spec fn are_paragraphs(lines: [Text]) -> Bool {
 }
 
 fn add_statement(edit lines: List<Text>, plans: [Plan], coverage: Coverage) {
-  proved require layout.are_distinct(plans.map(plan => plan.version)) and are_paragraphs(lines)
+  proved require has_distinct_names(plans) and are_paragraphs(lines)
   claim are_paragraphs(lines) and every plan in plans {
     told(lines, plan.version)
       == told(old lines, plan.version) + if plan.coverage() == coverage { [coverage] } else { [] }
@@ -133,18 +138,66 @@ fn statement(coverage: Coverage, names: [Text]) -> Text {
 }
 
 fn how_to_start(plans: [Plan]) -> Text {
+  proved require has_distinct_names(plans)
   claim kind_of(result) is :prose by { reader.unindented(result) }
   claim not result.has('\n')
 
-  var starts = List<Text>(), text = ""
-  for plan in plans { starts.push_unique(plan.start) }
-  for start in starts {
+  var text = ""
+  for words in where_to_start(plans) {
     invariant not text.has('\n') and (text.is_empty() or text[0] is 'S' | 'I')
 
-    names = plans.filter(plan => plan.start == start).map(plan => plan.version)
-    text.add(if starts.size == 1 { "Start" } else { "In {list_of(names)}, start" })
-    text.add(" on the {bold(start)} screen. ")
+    text.add("{words} ")
   }
 
   "{text}If a setting is already as a step says, leave it and go on."
+}
+
+// One sentence for each screen that a version starts on.
+fn where_to_start(plans: [Plan]) -> List<Text> {
+  proved require has_distinct_names(plans)
+
+  // Everyone is sent to their own version's first screen, and to no other.
+  claim every plan in plans {
+    (any words in result { start_for(words, plan.version) == plan.start })
+      and every words in result {
+        (start_for(words, plan.version) else plan.start) == plan.start
+      }
+  }
+
+  claim every words in result { is_start_sentence(words) }
+
+  var starts = List<Text>()
+  for at, plan in plans {
+    invariant every i in 0..at { starts.has(plans[i].start) }
+    invariant every start in starts { plans.any(other => other.start == start) }
+
+    starts.push_unique(plan.start)
+  }
+
+  if starts is [only] { return [start_sentence([], only)] }
+  starts.map(start => start_sentence(names_starting_on(plans, start), start))
+}
+
+fn names_starting_on(plans: [Plan], screen: Str) -> List<Text> {
+  proved require has_distinct_names(plans)
+  claim every plan in plans { result.has(plan.version) == (plan.start == screen) }
+
+  plans.filter(plan => plan.start == screen).map(plan => plan.version)
+}
+
+spec fn is_start_sentence(words: Str) -> Bool {
+  not words.has('\n') and words.size > 0 and words[0] is 'S' | 'I'
+}
+
+// With no names, it's for everyone.
+fn start_sentence(names: [Text], screen: Str) -> Text {
+  claim is_start_sentence(result) and every name: Text {
+    start_for(result, name) == if names.is_empty() or names.has(name) { screen } else { none }
+  }
+
+  who = if names.is_empty() { "Start" } else { sentence("In ", list_of(names), ", start") }
+  place = sentence(" on the ", bold(screen), " screen.")
+  proof emphasis.without_stars("Start")
+  proof emphasis.joined(who, place)
+  who + place
 }

@@ -114,3 +114,12 @@ pub spec fn told(lines: [List<u8>], version: [u8]) -> [Coverage] {
 pub spec fn lines_of(text: [u8]) -> [List<u8>] {
   if text.ends_with("\n") { text[..text.size - 1].parts('\n') } else { [] }
 }
+
+// The screen that a sentence on where to start sends this version to. Its last bold phrase is the
+// screen, and any before that are the versions that it's for.
+pub spec fn start_for(sentence: [u8], version: [u8]) -> List<u8>? {
+  phrases = bold_phrases(sentence)
+  screen = try phrases.last()
+  versions = phrases[..phrases.size - 1]
+  if versions.is_empty() or versions.has(version) { screen } else { none }
+}
