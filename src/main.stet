@@ -36,6 +36,11 @@ fn read_library(folder: Path) -> Library {
 }
 
 fn show(sources: Library, id: Str) -> Outcome {
+  // What's printed is the draft for the task that was asked for.
+  claim before io.write_stdout(text) {
+    last Library.draft(_, task) returned draft and task.id == id and text == draft.markdown
+  }
+
   task = sources.tasks.first_where(task => task.id == id)
     else return stop(:bad_input, "there's no task `{id}`")
 
@@ -48,20 +53,26 @@ fn show(sources: Library, id: Str) -> Outcome {
 // Lists the articles that are new or changed, so that staff know which to publish again.
 fn write(sources: Library, out: Path, is_dry_run: Bool) -> Outcome {
   claim if is_dry_run { io.update never called and io.make_folders never called }
-  claim never uses files except [files.read, io.update, io.make_folders]
+  claim never uses files except [files.read, save_article, io.make_folders]
+
+  // Each task's draft is saved, as it is, under that task's id.
+  claim before save_article(_, id, markdown) {
+    last Library.draft(_, task) returned draft and task.id == id and markdown == draft.markdown
+  }
+
+  claim if succeeds and not is_dry_run {
+    every task in sources.tasks { save_article(id: task.id) returned _ }
+  }
 
   if not is_dry_run { io.make_folders(out) }
 
   var outcome = Outcome.complete, file_names = Set<Text>(), changed_count = 0
   for task in sources.tasks {
     draft = sources.draft(task)
-    name = "{task.id}.md"
+    name = file_name(task.id)
     file_names.add(name)
     existing = read_if_present("{out}/{name}")
-
-    // An article that hasn't changed isn't replaced, but is synced, in case an earlier run failed
-    // to.
-    if not is_dry_run { io.update("{out}/{name}", _ => copy draft.markdown.bytes) }
+    if not is_dry_run { save_article(out, task.id, draft.markdown) }
     if existing != draft.markdown.bytes {
       Console.print("{if existing is none { "new" } else { "changed" }} {name}")
       changed_count += 1
@@ -84,6 +95,15 @@ fn write(sources: Library, out: Path, is_dry_run: Bool) -> Outcome {
   outcome
 }
 
+fn file_name(id: Str) -> Text { "{id}.md" }
+
+// An article that hasn't changed isn't replaced, but is synced, in case an earlier run failed to.
+fn save_article(out: Path, id: Str, markdown: Str) {
+  claim never uses files except [io.update]
+
+  io.update("{out}/{file_name(id)}", _ => copy markdown.bytes)
+}
+
 fn read_if_present(path: Path) -> List<u8>? {
   io.read(path) catch io.Error { reason: :missing, .. } { return none }
 }
@@ -101,6 +121,12 @@ fn stop(outcome: Outcome, message: Str) -> Outcome {
 }
 
 fn run(command: Command) -> Outcome {
+  // Only `write` changes a file, and not in a dry run.
+  claim never uses files except [files.read, save_article, io.make_folders]
+  claim if not (command is :write(_, _, options) and not options.dry_run) {
+    save_article never called and io.make_folders never called
+  }
+
   folder = match command {
     :write(source, _, _) | :show(source, _) => source
   }
