@@ -39,9 +39,7 @@ pub fn render(task: Task, plans: [Plan]) -> Text {
   claim every plan in plans { conveys(lines_of(result.bytes[opening(task).size..]), plan) }
 
   lines = instructions(plans)
-  prove if not lines.is_empty() { lines_of(lines.join("\n") + "\n") == lines } by {
-    reader.lines_read_back(lines)
-  }
+  prove if not lines.is_empty() { lines_of(lines.join("\n") + "\n") == lines }
 
   "{opening(task)}{lines.join("\n")}\n"
 }

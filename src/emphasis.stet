@@ -7,7 +7,7 @@ type Mode = plain | opening | bold | after_backslash | closing | broken
 spec data Scan { mode: Mode, phrases: List<List<u8>>, unfinished: List<u8> }
 
 // In the middle of a line, these may not appear as themselves unless they follow a backslash.
-pub spec fn is_markup(byte: u8) -> Bool {
+spec fn is_markup(byte: u8) -> Bool {
   byte is '\\' | '*' | '_' | '`' | '[' | ']' | '<' | '&' | '~' | '$'
 }
 

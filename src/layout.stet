@@ -115,7 +115,5 @@ fn heading(indent: Str, names: [Text], says_to_skip: Bool) -> Text {
   proved require is_spaces(indent)
   claim kind_of(result) == :heading(indent.size, names, says_to_skip) and not result.has('\n')
 
-  text = sentence("- In ", list_of(names), if says_to_skip { ", skip this step." } else { ":" })
-  proof reader.heading_reads_back(indent, text)
-  indent + text
+  indent + sentence("- In ", list_of(names), if says_to_skip { ", skip this step." } else { ":" })
 }

@@ -102,7 +102,6 @@ fn group(stretches: [List<Text>]) -> Part {
 
   var passages = List<Passage>()
   for version, steps in stretches {
-    invariant every passage in passages { stretches.has(passage.steps) }
     invariant every passage in passages {
       every v in passage.versions { v < version and stretches[v] == passage.steps }
     }

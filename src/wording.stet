@@ -48,8 +48,6 @@ pub fn list_of(names: [Text]) -> Text {
 
   var list = ""
   for at, name in names {
-    invariant has_bold(list, names[..at]) and not list.has('\n')
-
     separator = if at == 0 { "" } else if at < names.size - 1 { ", " } else { " and " }
     item = sentence(separator, bold(name), "")
     proof emphasis.joined(list, item)
@@ -62,9 +60,7 @@ pub fn list_of(names: [Text]) -> Text {
 pub fn bold(text: Str) -> Text {
   claim has_bold(result, [text]) and not result.has('\n')
 
-  escaped = escape(text)
-  proof emphasis.in_stars(escaped, text)
-  "**{escaped}**"
+  "**{escape(text)}**"
 }
 
 // Makes text appear as it's written, in the middle of a line of Markdown.
@@ -73,11 +69,9 @@ pub fn escape(text: Str) -> Text {
   claim appears_as(result, text) and not result.has('\n')
 
   var escaped = List<u8>()
-  proof emphasis.appears_empty()
   for at, byte in text.bytes {
     invariant appears_as(escaped, text.bytes[..at]) and not escaped.has('\n')
 
-    proof emphasis.appears_with(escaped, text.bytes[..at], byte)
     if byte is '\\' | '`' | '*' | '_' | '[' | ']' | '<' | '>' | '&' | '~' | '#' | '|' | '$' {
       escaped.push('\\')
     }

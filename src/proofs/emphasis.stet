@@ -9,10 +9,7 @@ proof fn scan_joined(a: [u8], b: [u8]) {
   require scan(a).mode is :plain
   claim scan(a + b) == Scan { ..scan(b), phrases: scan(a).phrases + scan(b).phrases }
 
-  if b.size > 0 {
-    scan_joined(a, b[..b.size - 1])
-    prove (a + b)[..(a + b).size - 1] == a + b[..b.size - 1]
-  }
+  if b.size > 0 { scan_joined(a, b[..b.size - 1]) }
 }
 
 pub proof fn joined(a: [u8], b: [u8]) {
@@ -31,34 +28,4 @@ pub proof fn framed(before: [u8], text: [u8], after: [u8]) {
   without_stars(before)
   without_stars(after)
   joined(before, text)
-  joined(before + text, after)
-}
-
-proof fn scan_one_more(text: [u8], byte: u8) {
-  claim scan(text + [byte]) == scan_byte(scan(text), byte)
-}
-
-pub proof fn appears_empty() {
-  claim appears_as([], [])
-
-  scan_one_more([], '*')
-  scan_one_more("*", '*')
-}
-
-pub proof fn appears_with(markdown: [u8], text: [u8], byte: u8) {
-  require appears_as(markdown, text)
-  claim appears_as(markdown + ['\\', byte], text + [byte])
-  claim is_markup(byte) or appears_as(markdown + [byte], text + [byte])
-
-  scan_one_more("**" + markdown, byte)
-  scan_one_more("**" + markdown, '\\')
-  scan_one_more("**" + markdown + ['\\'], byte)
-}
-
-pub proof fn in_stars(markdown: [u8], text: [u8]) {
-  require appears_as(markdown, text)
-  claim has_bold("**" + markdown + "**", [text])
-
-  scan_one_more("**" + markdown, '*')
-  scan_one_more("**" + markdown + "*", '*')
 }

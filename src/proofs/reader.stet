@@ -19,27 +19,8 @@ pub proof fn item_reads_back(indent: [u8], number: Size, words: [u8]) {
   claim not digits.has('\n')
 
   text = digits + ". " + words
-  int_reads_back(number, 0)
-  prove digits.size > 0 and every byte in digits { byte.is_digit() }
   indent_is_found(indent, text)
   cut_join(digits, '.', " " + words)
-  prove kind_of(indent + text) == :item(indent.size, number, digits.size + 2, words)
-}
-
-pub proof fn heading_reads_back(indent: [u8], text: [u8]) {
-  require is_spaces(indent), text.starts_with("- In ")
-  claim kind_of(indent + text) == :heading(indent.size, bold_phrases(text), not text.ends_with(":"))
-
-  indent_is_found(indent, text)
-}
-
-pub proof fn lines_read_back(lines: [List<u8>]) {
-  require lines.size > 0, every line in lines { not line.has('\n') }
-  claim lines.join("\n").parts('\n') == lines and lines_of(lines.join("\n") + "\n") == lines
-
-  earlier = lines[..lines.size - 1]
-  parts_join(earlier.join("\n"), '\n', lines[lines.size - 1])
-  if earlier.size > 0 { lines_read_back(earlier) }
 }
 
 pub spec fn is_paragraph(line: [u8]) -> Bool { kind_of(line) is :statement(_, _) | :prose }
