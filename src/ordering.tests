@@ -9,23 +9,34 @@ import ./search
 import ./trees
 import ./wording
 
-fn labels_for(goals: Str) -> Text {
-  version = version_of("""
-    screen "Home"
-      switch "Sounds" sets sounds
-      switch "Volume" sets volume when sounds is on
-      switch "Sync" sets sync
-      switch "Advanced" sets advanced when sync is on
-      switch "Photos" sets photos when advanced is on
-    """)
+const options = """
+  screen "Home"
+    switch "Sounds" sets sounds
+    switch "Volume" sets volume when sounds is on
+    switch "Sync" sets sync
+    switch "Advanced" sets advanced when sync is on
+    switch "Photos" sets photos when advanced is on
+  """
 
-  planner.find_route(version, task_of(goals)).map(step => step.label).join(" ")
+fn labels_for(goals: Str) -> Text {
+  planner.find_route(version_of(options), task_of(goals)).map(step => step.label).join(" ")
 }
 
 test labels_for {
   "sounds on, sync on, photos on" => "Sounds Sync Advanced Photos"
   "volume on, sync on, photos on" => "Sounds Volume Sync Advanced Photos"
   "photos on, sync on, sounds on" => "Sync Advanced Photos Sounds"
+}
+
+test "a step that's moved brings along the one that reveals it" {
+  version = version_of(options)
+  actions = version.screens.values().flat_map(screen => screen.actions)
+  steps = "Sync Advanced Sounds Volume Photos".words().filter_map(label => {
+    actions.first_where(action => action.label == label and action.gesture is :turn_on)
+  })
+
+  ordered = in_task_order(version, task_of("volume on, sync on, photos on"), steps)
+  expect ordered.map(step => step.label).join(" ") == "Sounds Volume Sync Advanced Photos"
 }
 
 // The change that leaves a goal met, unless it's met all along.
