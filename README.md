@@ -77,7 +77,8 @@ If a route has to change some other setting to reveal a control, you get a note.
 back, add a `leave` line for it, and an `assume` line to any version that lacks that setting.
 
 ## How far to trust it
-All of this is about the application as the maps describe it.
+All of this is about the application as the maps describe it. The proofs start once the files have
+been read.
 
 **Checked on every route, by a check that's proved right.** Whatever a reader's settings were,
 provided that they fit the map's `assume` lines:
@@ -87,9 +88,45 @@ provided that they fit the map's `assume` lines:
 
 A route that failed this check would stop the program before its article was written.
 
-**Proved.** After merging, each version has just one passage in each part of an article, and its
-passages add up to its own steps, word for word and in order. A dry run changes no file.
+**Proved of the article's text.** src/reader.stet describes someone who reads the Markdown knowing
+only their version's name.
+- They're told just one of three things: that the steps are for them, that there's nothing to do, or
+  that there are no steps. It's the last only if the task skips their version or no route was found.
+- Following the numbered list gives them their own version's checked route, word for word and in
+  order. Just one passage in each branch names them, and the numbers and indents are right.
+- Each step has its control's label in bold, and any option's, just as the map gives them.
+- The sentences on where to start send each version to the one screen that's given for it. That
+  this is the map's first screen, and that the sentences get into the article, is only tested.
 
-**Only tested.** Reading the files, wording the steps and laying them out as Markdown. That a route
-is found when there is one, and is the best, which is compared with a model that tries everything
-on small random maps. That versions which agree are merged. That a crash leaves each article whole.
+These proofs leave out the title, the intro and the line for administrators. An intro is your own
+Markdown, so it could contradict or hide the steps. They use our own account of Markdown's lists and
+bold text, which hasn't been compared with a real renderer.
+
+**Also proved.**
+- An article's notes name every other setting that its steps leave changed for any reader, and
+  there's a reason for each version that has no route and isn't skipped. If that reason is that no
+  control makes a setting, it's true. Wording and printing these is only tested.
+- `show` prints no article but the one asked for. A `write` that finishes hands every task's
+  article, unaltered and under that task's id, to the function that saves it.
+- `show` and a dry run change no file.
+
+**Only tested, against a model that tries everything.** It draws small maps with every kind of
+control, and sets of versions that are unrelated or near copies, and follows the articles' text.
+- The files are read rightly, and a step's verb, such as "Turn on", is the right one.
+- A route is found when there is one, and it's the best, unless the greedy search was needed.
+- The other reasons for having no route are true.
+- Settings on one screen are made in the task's order. In a tree of screens, that's compared with
+  every order of the route's steps, and in other maps, with every move of one setting's step.
+
+**Only tested, on a fixed sample.** A task with many settings gets a greedy search, whose routes may
+not be the best. The tests fail if these figures grow, but other maps can do worse: trees like
+these have reached 1.38 times the best.
+
+| Maps | Length of all routes | Worst route | Avoidable changes to other settings |
+|-|-|-|-|
+| 500 trees of 25 screens, with tasks of 12 settings | 1.09 times the best | 1.28 times | none, tested on other such trees |
+| 1,000 small tangled maps | 1.03 times the best | 2.34 times | 20 in all |
+
+**Only tested, in other ways.** That a faulty map is refused, such as one in which two controls on a
+screen would get the same words. That versions which agree are merged. The exit codes, and that a
+crash leaves each article whole.
