@@ -38,7 +38,10 @@ fn read_library(folder: Path) -> Library {
 fn show(sources: Library, id: Str) -> Outcome {
   // What's printed is the draft for the task that was asked for.
   claim before io.write_stdout(text) {
-    last Library.draft(_, task) returned draft and task.id == id and text == draft.markdown
+    last Library.draft(_, task) returned draft
+      and sources.tasks.has(task)
+      and task.id == id
+      and text == draft.markdown
   }
 
   task = sources.tasks.first_where(task => task.id == id)
@@ -57,7 +60,10 @@ fn write(sources: Library, out: Path, is_dry_run: Bool) -> Outcome {
 
   // Each task's draft is saved, as it is, under that task's id.
   claim before save_article(_, id, markdown) {
-    last Library.draft(_, task) returned draft and task.id == id and markdown == draft.markdown
+    last Library.draft(_, task) returned draft
+      and sources.tasks.has(task)
+      and task.id == id
+      and markdown == draft.markdown
   }
 
   claim if succeeds and not is_dry_run {
