@@ -149,3 +149,28 @@ test "the author is told of a change that the task didn't ask for" with scenario
     expect restored.stderr == "" and restored.stdout.ends_with("3. Turn off **Expert**.\n")
   })
 }
+
+test "someone who has the dark theme already isn't told to leave out the click that closes its menu"
+    with scenarios {
+  with_tool(() => {
+    write_file(
+      "in/1.map",
+      """
+        {first_map}
+        menu "View" opens "View menu"
+        screen "View menu"
+        button "Dark theme" sets theme to dark opens "Home"
+        """,
+    )
+
+    write_file("in/desk.tasks", "task night \"Night\"\nleave theme dark\nleave sounds off")
+    expect run_command("show in night").stdout.ends_with("""
+      If a switch, checkbox or list is already as a step says, leave it and go on.
+
+      1. Open the **View** menu.
+      2. Click **Dark theme**.
+      3. Turn off **Sounds**.
+
+      """)
+  })
+}
