@@ -87,6 +87,31 @@ test "following the article's text does the task in each version that allows it"
   expect_notes(apps, job, draft)
 }
 
+// Whether the article lets a reader leave this step out, if they have its setting already.
+fn is_optional(step: Str, markdown: Str) -> Bool {
+  some(advice) = markdown.cut_text(" If a ").1 else return false
+  kinds = advice.cut_text(" is already as a step says, leave it").0
+  kinds.contains("setting")
+    or (kinds.contains("switch") and step.starts_with("Turn "))
+    or (kinds.contains("checkbox") and step.ends_with(" checkbox."))
+    or (kinds.contains("list") and step.contains(" list, choose "))
+}
+
+test "a reader who leaves out the steps that the article lets them still does the task" (
+  seed: u64,
+) {
+  var rng = random.new(seed)
+  for _ in 0..10 {
+    app = mazes.random_app(edit rng)
+    job = mazes.random_job(edit rng)
+    markdown = draft_for([app], job).markdown
+    steps = read_as("V0", markdown) else continue
+    for one in app.for_each_reader() {
+      expect one.works_with_omissions(job, steps, step => is_optional(step, markdown))
+    }
+  }
+}
+
 // Some versions, each a near copy of an earlier one, and a job that the first can do.
 fn random_family(edit rng: random.Rng) -> (List<App>, Job) {
   var apps: List<App> = [trees.random_app(edit rng, 6, 5)]

@@ -158,6 +158,36 @@ pub fn App.walk(self, job: Job, route: [Text]) -> Walk? {
 
 pub fn App.follow(self, job: Job, route: [Text]) -> Cost? { @walk(job, route)?.cost }
 
+// Whether the steps do the job for readers who leave out those that `is_optional` allows, whenever
+// the setting is already as the step would make it.
+pub fn App.works_with_omissions(
+  self,
+  job: Job,
+  route: [Text],
+  is_optional: fn(Str) -> Bool,
+) -> Bool {
+  var readers = @start(job) else return false
+  for words in route {
+    step = @pages[readers.page].steps().first_where(step => step.words == words) else return false
+    is_already_so = step.effect.sets is some(position) and readers.all_have([position])
+    if is_already_so and is_optional(words) { continue }
+    readers = @press(job, readers, step) else return false
+  }
+
+  job.is_done(readers)
+}
+
+// The application once for each reader, with all of that reader's settings assumed.
+pub fn App.for_each_reader(self) -> List<App> {
+  var starts: List<List<Position>> = [@assumed]
+  for setting, values in @values {
+    if @assumed.any(position => position.setting == setting) { continue }
+    starts = starts.flat_map(start => values.map(value => start + [Position { setting, value }]))
+  }
+
+  starts.map(assumed => App { ..self, assumed })
+}
+
 // Every order in which the job's readers can take some steps.
 pub fn App.orders_of(self, job: Job, route: [Text]) -> List<List<Text>> {
   @orders_from(job, @start(job) else return [], route)
