@@ -147,7 +147,8 @@ fn how_to_start(plans: [Plan]) -> Text {
     text.add("{words} ")
   }
 
-  "{text}If a setting is already as a step says, leave it and go on."
+  // A button that makes a setting may also save or open a screen, so it's never left out.
+  "{text}If a switch, checkbox or list is already as a step says, leave it and go on."
 }
 
 // One sentence for each screen that a version starts on.

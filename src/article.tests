@@ -15,7 +15,7 @@ test "versions that agree get one list of steps" {
 
     These steps are for **1**, **2** and **3**.
 
-    Start on the **Home** screen. If a setting is already as a step says, leave it and go on.
+    Start on the **Home** screen. If a switch, checkbox or list is already as a step says, leave it and go on.
 
     1. Click **A**.
     2. Click **B**.
@@ -41,7 +41,7 @@ test "an article branches where versions differ, and names those that it has no 
 
     There are no steps for **2**. Ask the service desk for help.
 
-    In **1** and **5**, start on the **Home** screen. In **3**, start on the **Today** screen. If a setting is already as a step says, leave it and go on.
+    In **1** and **5**, start on the **Home** screen. In **3**, start on the **Today** screen. If a switch, checkbox or list is already as a step says, leave it and go on.
 
     1. Click **A**.
     2. Follow the steps for your version.

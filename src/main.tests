@@ -10,7 +10,7 @@ const quiet_article = """
 
   These steps are for **One**.
 
-  Start on the **Home** screen. If a setting is already as a step says, leave it and go on.
+  Start on the **Home** screen. If a switch, checkbox or list is already as a step says, leave it and go on.
 
   1. Turn off **Sounds**.
 
