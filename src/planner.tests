@@ -90,6 +90,22 @@ test "a shortcut isn't worth changing a setting that the task doesn't list" {
   expect route_for(screens, "macros on") == "File Options Macros+"
 }
 
+test "a click that leaves a setting as it is doesn't count as changing it" {
+  screens = """
+    assume view is list
+    screen "Home"
+      switch "Protection" sets protection
+      switch "Macros" sets macros when protection is off
+      button "File" sets view to list opens "File"
+    screen "File"
+      button "Options" sets view to list opens "Options"
+    screen "Options"
+      switch "Macros" sets macros
+    """
+
+  expect route_for(screens, "macros on") == "File Options Macros+"
+}
+
 test "settings are made in the task's order, whatever the map's" {
   switches =
     each("switch \"A\" sets a\nswitch \"B\" sets b", "switch \"B\" sets b\nswitch \"A\" sets a")
