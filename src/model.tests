@@ -123,9 +123,14 @@ pub fn Job.lists(self, setting: Int) -> Bool { @goals.any(goal => goal.setting =
 // How many changes a route makes to other settings, and how many steps it has.
 pub type Cost = (Int, Int)
 
-fn Job.cost_with(self, cost: Cost, step: Step) -> Cost {
-  is_other = step.effect.sets is some(change) and not @lists(change.setting)
-  (cost.0 + if is_other { 1 } else { 0 }, cost.1 + 1)
+// A step changes a setting if some reader has a different value after it.
+fn Job.cost_with(self, cost: Cost, before: Readers, after: Readers) -> Cost {
+  var changes = cost.0
+  for setting, values in before.values {
+    if not @lists(setting) and after.values[setting] != values { changes += 1 }
+  }
+
+  (changes, cost.1 + 1)
 }
 
 pub data Change { step: Size, page: Int, position: Position }
@@ -149,8 +154,9 @@ pub fn App.walk(self, job: Job, route: [Text]) -> Walk? {
       walk.idle_steps += 1
     }
 
-    readers = try @press(job, readers, step)
-    walk.cost = job.cost_with(walk.cost, step)
+    next = try @press(job, readers, step)
+    walk.cost = job.cost_with(walk.cost, readers, next)
+    readers = next
   }
 
   if job.is_done(readers) { walk } else { none }
@@ -218,7 +224,7 @@ fn App.explore(self, job: Job) -> Map<Readers, Cost> {
     costs[readers] = cost
     for step in steps_by_page[readers.page] {
       next = @press(job, readers, step) else continue
-      waiting.push_back((next, job.cost_with(cost, step)))
+      waiting.push_back((next, job.cost_with(cost, readers, next)))
     }
   }
 
