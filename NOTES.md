@@ -27,9 +27,10 @@
 ## Other rules
 - Versions are listed in the order of their files' names. Hidden files and subfolders' files are
   ignored, and an extension's case doesn't matter.
-- Settings on one screen are made in the order that the task lists them, where that costs no steps.
-  A route's steps are moved for that, but it isn't given other controls, and its trips to other
-  screens stay in their order.
+- Settings on one screen are made in the order that the task lists them, where that costs no steps
+  and no changes to other settings. A route's steps are moved for that, but it isn't given other
+  controls, and its trips to other screens stay in their order.
+- A step counts as a change to a setting unless every reader has that value already.
 - A step outside a branch is shared by every version that has steps. Branches don't nest, so inside
   one, versions share a passage only if they agree on all of it.
 - One shared step between two branches is repeated inside a single branch instead.

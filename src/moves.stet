@@ -17,7 +17,8 @@ pub data Move {
   achieves: Size?,
   undoes: Facts,  // The facts that are false after it.
   leaves_unsaved: Bool,
-  is_side_effect: Bool,  // It changes a setting that the task doesn't list.
+  is_change: Bool,       // It may give a setting a new value.
+  is_side_effect: Bool,  // And the task doesn't list that setting.
 }
 
 pub data Puzzle {
@@ -29,7 +30,7 @@ pub data Puzzle {
   goals: Facts,  // A goal's number is its position in the task.
 }
 
-// Numbers the facts that a route could need, which are the goals and the controls' conditions.
+// Numbers the facts that a route could need, which are the goals and what the moves require.
 type Numbering { numbers: Map<Fact, Size> = Map(), by_setting: Map<Text, Facts> = Map() }
 
 fn Numbering.add(edit self, facts: [Fact]) {
@@ -63,7 +64,10 @@ pub fn puzzle_for(version: Version, task: Task) -> Puzzle? {
   for name, screen in version.screens {
     if not route.may_enter(task, screen) { continue }
     screen_numbers.put(name, screen_numbers.size)
-    for action in screen.actions { numbering.add(action.conditions) }
+    for action in screen.actions {
+      numbering.add(action.conditions)
+      if incidental_change(task, action) is some(change) { numbering.add([change]) }
+    }
   }
 
   start = try screen_numbers.get(version.start)
@@ -73,7 +77,11 @@ pub fn puzzle_for(version: Version, task: Task) -> Puzzle? {
     for action in screen.actions {
       to = screen_numbers.get(action.opens else name) else continue
       move = numbering.move_for(task, screen, action, from, to) else continue
-      ranked.push((rank_of(task, name, action), move))
+      rank = rank_of(task, name, action)
+      ranked.push((rank, move))
+      if incidental_change(task, action) is some(change) {
+        ranked.push((rank, numbering.when_already_so(move, change)))
+      }
     }
   }
 
@@ -108,7 +116,28 @@ fn Numbering.move_for(
     achieves,
     undoes: if action.sets is some(change) { @rivals_of([change]) } else { BitSet.new() },
     leaves_unsaved: screen.needs_saving and action.sets is not none and not action.saves,
+    is_change: action.sets is not none,
     is_side_effect: action.sets is some(change) and not task.lists(change.setting),
+  }
+}
+
+// A setting that the task doesn't list, made by a control that also saves or opens a screen.
+fn incidental_change(task: Task, action: Action) -> Fact? {
+  change = try action.sets
+  if task.lists(change.setting) or (action.opens is none and not action.saves) { return none }
+  change
+}
+
+// The same step, taken when every reader has its setting already, so that it changes nothing.
+fn Numbering.when_already_so(self, move: Move, change: Fact) -> Move {
+  needed = move.action.conditions + [change]
+  Move {
+    ..move,
+    requires: @set_of(needed),
+    excludes: @rivals_of(needed),
+    achieves: none,
+    is_change: false,
+    is_side_effect: false,
   }
 }
 

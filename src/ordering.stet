@@ -46,7 +46,7 @@ fn places_of(version: Version, task: Task, steps: [Action]) -> List<Place> {
 }
 
 // Moves a step earlier (-1) or later (1), past a goal that it's out of order with and none that
-// it's in order with. Returns false if there's no such place where the route still works.
+// it's in order with. Returns false if there's no such place where the route is still as good.
 fn Sequence.try_move(edit self, version: Version, task: Task, from: Int, direction: Int) -> Bool {
   place = @places[from]
   goal = place.goal else return false
@@ -67,7 +67,8 @@ fn Sequence.try_move(edit self, version: Version, task: Task, from: Int, directi
 
     if is_improvement {
       moved = @with_moved(moving, to, direction)
-      if route.is_valid(version, task, moved.steps) {
+      if route.is_valid(version, task, moved.steps)
+          and other_changes(version, task, moved.steps) <= other_changes(version, task, @steps) {
         self = moved
         return true
       }
@@ -80,6 +81,18 @@ fn Sequence.try_move(edit self, version: Version, task: Task, from: Int, directi
   }
 
   false
+}
+
+// How many of the steps change a setting that the task doesn't list, for some reader.
+fn other_changes(version: Version, task: Task, steps: [Action]) -> Int {
+  var certain = version.assumed, count = 0
+  for step in steps {
+    change = step.sets else continue
+    if task.lists(change.setting) { continue }
+    if certain.put(change.setting, change.value) != change.value { count += 1 }
+  }
+
+  count
 }
 
 // Puts some steps just beyond the one at `to`, and otherwise keeps the order.

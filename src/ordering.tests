@@ -39,6 +39,23 @@ test "a step that's moved brings along the one that reveals it" {
   expect ordered.map(step => step.label).join(" ") == "Sounds Volume Sync Advanced Photos"
 }
 
+test "a step isn't moved to where it would take one more change to another setting" {
+  version = version_of("""
+    assume lock is on
+    screen "Home"
+      switch "Lock" sets lock
+      switch "A" sets a when lock is off
+      switch "B" sets b
+      button "More" sets lock to on opens "More" when b is on
+    screen "More"
+      switch "C" sets c
+      button "Back" opens "Home"
+    """)
+
+  steps = planner.find_route(version, task_of("a on, b on, c on"))
+  expect steps.map(step => step.label).join(" ") == "B More C Back Lock A"
+}
+
 // The change that leaves a goal met, unless it's met all along.
 fn making(walk: Walk, goal: Position) -> Change? {
   walk.changes.last_where(change => change.position == goal)
@@ -63,7 +80,8 @@ fn steps_for_goals(job: Job, walk: Walk) -> List<(Int, Text)?> {
   job.goals.map(goal => making(walk, goal).map(change => walk.steps[change.step]))
 }
 
-// Whether one of these other routes puts some goals in order, and takes none out of it.
+// Whether one of these other routes puts some goals in order, takes none out of it, and costs no
+// more.
 fn is_bettered(app: App, job: Job, steps: [Text], others: [List<Text>]) -> Bool {
   walk = app.walk(job, steps) else panic("the route doesn't do the job")
   pairs = misordered(job, walk)
@@ -71,6 +89,7 @@ fn is_bettered(app: App, job: Job, steps: [Text], others: [List<Text>]) -> Bool 
     left = misordered(job, other)
     left.size < pairs.size
       and pairs.has_all(left)
+      and other.cost <= walk.cost
       and other.steps.sorted() == walk.steps.sorted()  // Two screens may have the same label.
       and steps_for_goals(job, other) == steps_for_goals(job, walk)
   })

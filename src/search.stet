@@ -63,8 +63,7 @@ pub fn search(puzzle: Puzzle, reachable: Reach, strategy: Strategy, max_effort: 
       }
 
       // Such a change will be needed again earlier in the route, so it would be made twice.
-      is_repeat =
-        strategy is :greedy and move.action.sets is not none and work_left >= tail.work_left
+      is_repeat = strategy is :greedy and move.is_change and work_left >= tail.work_left
       longer = Tail {
         need,
         work_left,
