@@ -90,6 +90,25 @@ test "a shortcut isn't worth changing a setting that the task doesn't list" {
   expect route_for(screens, "macros on") == "File Options Macros+"
 }
 
+test "a long checklist is no reason to change a setting that the task doesn't list" {
+  switches = List.filled_by(14, n => "switch \"S{n}\" sets s{n}").join("\n")
+  screens = """
+    screen "Home"
+      {switches}
+      button "Options" opens "Options"
+      button "Unprotect" sets protection to off opens "Unprotected"
+    screen "Options"
+      switch "Macros" sets macros
+      switch "Scripts" sets scripts
+    screen "Unprotected"
+      switch "Allow macros" sets macros
+      switch "Allow scripts" sets scripts
+    """
+
+  goals = List.filled_by(14, n => "s{n} on").join(",")
+  expect route_for(screens, "{goals}, macros on, scripts on").ends_with("Options Macros+ Scripts+")
+}
+
 test "a click that leaves a setting as it is doesn't count as changing it" {
   screens = """
     assume view is list
