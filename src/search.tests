@@ -65,6 +65,14 @@ test "in a large tree, the greedy search changes only the other settings that it
   expect cost_by(:greedy, trees.with_costly_shortcuts(edit rng, app), job) == cost
 }
 
+test "the greedy search changes no other setting if the job can be done without" (seed: u64) {
+  var rng = random.new(seed)
+  app = trees.random_app(edit rng, 6, 16)
+  job = trees.random_job(edit rng, app, 16)  // It lists all the settings that reveal a control.
+  tempting = trees.with_costly_twins(edit rng, trees.with_costly_shortcuts(edit rng, app))
+  expect cost_by(:greedy, tempting, job) is some((0, _))
+}
+
 // How some greedy routes compare with the best ones.
 data Shortfall { percent_in_all: Int, percent_at_worst: Int, avoidable_changes: Int }
 

@@ -119,3 +119,19 @@ pub fn with_costly_shortcuts(edit rng: Rng, app: App) -> App {
 
   tempting
 }
+
+// Gives each screen a twin with the same controls, behind a button that changes a setting that no
+// job for `app` lists.
+pub fn with_costly_twins(edit rng: Rng, app: App) -> App {
+  var tempting = app
+  tempting.values.push([:on, :off])
+  sets = Position { setting: app.values.size, value: :off }
+  for at, page in app.pages {
+    edit neighbor = tempting.pages[rng.below(app.pages.size)]
+    way_in = Effect { sets, saves: neighbor.needs_saving(), opens: app.pages.size + at }
+    neighbor.controls.push(Control { label: "Twin of {page.name}", kind: :button(way_in) })
+    tempting.pages.push(Page { ..page, name: "Other {page.name}" })
+  }
+
+  tempting
+}
