@@ -12,8 +12,9 @@
   that remain. It doesn't undo them, since it can't know what the reader had before.
 - **How short is a short route?** It has the fewest changes to other settings, and then the fewest
   steps. If a task has too many settings for that search (roughly a dozen, or fewer on a map with
-  hundreds of screens), the route goes from one setting to a near one, and may not be the best on
-  either count. On a map that's built like a puzzle, that search can give up too, and says so.
+  hundreds of screens), the route goes from one setting to a near one. It changes no other setting
+  if it needn't change any, but otherwise may not be the best on either count. On a map that's built
+  like a puzzle, that search can give up too, and says so.
 
 ## Rules that must always hold
 1. Every step names a control that I can see at that point, in my version.

@@ -113,7 +113,9 @@ bold text, which hasn't been compared with a real renderer.
 **Only tested, against a model that tries everything.** It draws small maps with every kind of
 control, and sets of versions that are unrelated or near copies, and follows the articles' text.
 - The files are read rightly, and a step's verb, such as "Turn on", is the right one.
-- A route is found when there is one, and it's the best, unless the greedy search was needed.
+- A route is found when there is one, and it's the best, unless the greedy search was needed. Even
+  then, it changes no other setting if the task can be done without.
+- A reader who leaves out a switch, checkbox or list that's already right still does the task.
 - The other reasons for having no route are true.
 - Settings on one screen are made in the task's order. In a tree of screens, that's compared with
   every order of the route's steps, and in other maps, with every move of one setting's step.
@@ -125,7 +127,7 @@ these have reached 1.38 times the best.
 | Maps | Length of all routes | Worst route | Avoidable changes to other settings |
 |-|-|-|-|
 | 500 trees of 25 screens, with tasks of 12 settings | 1.09 times the best | 1.28 times | none, tested on other such trees |
-| 1,000 small tangled maps | 1.03 times the best | 2.34 times | 20 in all |
+| 1,000 small tangled maps | 1.03 times the best | 2.34 times | 9 in all |
 
 **Only tested, in other ways.** That a faulty map is refused, such as one in which two controls on a
 screen would get the same words. That versions which agree are merged. The exit codes, and that a

@@ -38,6 +38,18 @@ pub type Answer = found(List<Action>) | impossible | gave_up
 const effort_per_tail = 200
 
 pub fn search(puzzle: Puzzle, reachable: Reach, strategy: Strategy, max_effort: Int) -> Answer {
+  // A greedy search picks a screen before it knows what getting there will change, so it first
+  // tries to do without side effects altogether.
+  if strategy is :greedy and puzzle.moves.any(move => move.is_side_effect) {
+    harmless = Puzzle { ..puzzle, moves: puzzle.moves.filter(move => not move.is_side_effect) }
+    answer = work_backward(harmless, Reach(harmless), strategy, max_effort)
+    if answer is :found(_) { return answer }
+  }
+
+  work_backward(puzzle, reachable, strategy, max_effort)
+}
+
+fn work_backward(puzzle: Puzzle, reachable: Reach, strategy: Strategy, max_effort: Int) -> Answer {
   var arriving = List.filled(puzzle.screen_count, List<Size>()), every_move = List<Size>()
   for index, move in puzzle.moves {
     if not reachable.allows(move) { continue }

@@ -114,7 +114,7 @@ test "in small tangled maps, greedy routes are seldom worse than the best" {
 
   found = shortfall(costs)
   expect found.percent_in_all <= 103 and found.percent_at_worst <= 234
-  expect found.avoidable_changes <= 20
+  expect found.avoidable_changes <= 9
 }
 
 // Thirty switches that a master switch reveals, and two that hide each other.
