@@ -126,6 +126,17 @@ test "whatever fails, an article is the old one or the new one" with scenarios {
   })
 }
 
+test "a changed article is listed, by the run whose save fails or by the next" with scenarios {
+  with_tool(() => {
+    write_file("out/quiet.md", "old steps")
+    scenarios.set_disk_fault(:error_after(each(0..5)), optional: true)
+    first = run_command("write in out")
+    scenarios.set_disk_fault(:ok)
+    second = run_command("write in out")
+    expect (first.stdout + second.stdout).contains("changed quiet.md")
+  })
+}
+
 test "several runs at once leave a whole article" with scenarios {
   with_tool(() => {
     simulate(only: [], () => {
