@@ -66,6 +66,13 @@ fn write(sources: Library, out: Path, is_dry_run: Bool) -> Outcome {
       and markdown == draft.markdown
   }
 
+  // No article changes until its name has been printed, since a later run wouldn't list it.
+  claim before save_article(_, id, markdown) {
+    last read_if_present returned existing
+      and (existing == markdown.bytes
+        or (last io.write_stdout(line) returned _ and line.ends_with(" {file_name(id)}\n")))
+  }
+
   claim if succeeds and not is_dry_run {
     every task in sources.tasks { save_article(id: task.id) returned _ }
   }
