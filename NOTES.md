@@ -42,4 +42,5 @@
 - Runs of blanks inside quotes become one space. Control characters, including marks that change the
   direction of text, are refused.
 - `write` never removes a file. It notes each .md file in the output folder that belongs to no task.
-- Each article is saved whole. If a save fails, the run stops, and later articles stay as they were.
+- Each article is saved whole, after it's listed. If either fails, the run stops, and later articles
+  stay as they were. So the last one listed by a failed run may not be saved until the next.

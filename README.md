@@ -108,6 +108,7 @@ bold text, which hasn't been compared with a real renderer.
   control makes a setting, it's true. Wording and printing these is only tested.
 - `show` prints no article but the one asked for. A `write` that finishes hands every task's
   article, unaltered and under that task's id, to the function that saves it.
+- `write` prints the name of an article that it finds new or changed before it saves it.
 - `show` and a dry run change no file.
 
 **Only tested, against a model that tries everything.** It draws small maps with every kind of

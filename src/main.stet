@@ -85,12 +85,12 @@ fn write(sources: Library, out: Path, is_dry_run: Bool) -> Outcome {
     name = file_name(task.id)
     file_names.add(name)
     existing = read_if_present("{out}/{name}")
-    if not is_dry_run { save_article(out, task.id, draft.markdown) }
     if existing != draft.markdown.bytes {
-      Console.print("{if existing is none { "new" } else { "changed" }} {name}")
+      io.write_stdout("{if existing is none { "new" } else { "changed" }} {name}\n")
       changed_count += 1
     }
 
+    if not is_dry_run { save_article(out, task.id, draft.markdown) }
     report(draft)
     if not draft.gaps.is_empty() { outcome = :has_gaps }
   }
@@ -102,8 +102,8 @@ fn write(sources: Library, out: Path, is_dry_run: Bool) -> Outcome {
   }
 
   total = sources.tasks.size.with_noun("article", "articles")
-  Console.print(
-    "{changed_count} of {total} {if is_dry_run { "would be written" } else { "written" }}"
+  io.write_stdout(
+    "{changed_count} of {total} {if is_dry_run { "would be written" } else { "written" }}\n"
   )
   outcome
 }

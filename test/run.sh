@@ -39,11 +39,9 @@ expect_text out '0 of 1 article written'
 
 # A run that can't print its list has failed, and leaves the article for the next run to list.
 printf 'version "One"\nscreen "Home"\nswitch "Alerts" sets sounds\n' > maps/1.map
-code=0
-"$PROGRAM" write maps help/articles > /dev/full 2> err || code=$?
+expect_exit 3 sh -c '"$PROGRAM" write maps help/articles > /dev/full'
 expect_exit 0 "$PROGRAM" write maps help/articles
 expect_text out 'changed quiet.md'
-[ "$code" = 3 ] || { echo "expected exit code 3 for a lost list, but got $code"; exit 1; }
 
 # Each of these switches shows only while the one before it is on and all earlier ones are off, so
 # the shortest route has millions of steps. The program has to stop, and not claim that there's no route.
