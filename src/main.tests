@@ -56,6 +56,21 @@ test "a mistake is reported with its file and line" with scenarios {
   })
 }
 
+test "labels that look the same are the same, however they were typed or pasted" with scenarios {
+  with_tool(() => {
+    pasted = each("Caf\u{e9}\u{a0}mode", "Cafe\u{301} mode", "Caf\u{e9} mo\u{200b}de")
+    start = "screen \"Home\"\nswitch \"Caf\u{e9} mode\" sets sounds"
+    write_file("in/1.map", "version \"One\"\n{start}")
+    write_file("in/2.map", "version \"Two\"\nscreen \"Home\"\nswitch \"{pasted}\" sets sounds")
+    expect run_command("show in quiet").stdout.ends_with("\n1. Turn off **Caf\u{e9} mode**.\n")
+
+    write_file("in/2.map", "version \"Two\"\n{start}\nswitch \"{pasted}\" sets other")
+    expect run_command("show in quiet") == refusal(
+      "2.map:4: a reader couldn't tell this from the other \"Caf\u{e9} mode\" on the screen"
+    )
+  })
+}
+
 test "what's missing is named" with scenarios {
   with_tool(() => {
     expect run_command("show in loud") == refusal("there's no task `loud`")
