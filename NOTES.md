@@ -39,8 +39,9 @@
 - Only the first mistake in the files is reported, with its file and line.
 - A map is refused if two controls on a screen would get the same words, if a `when` tests a value
   that nothing in the map sets or assumes, or if a switch's setting has a third value.
-- Runs of blanks inside quotes become one space. Control characters, including marks that change the
-  direction of text, are refused.
+- Inside quotes, runs of blanks of any kind become one space, soft hyphens and zero-width spaces are
+  dropped, and an accent is the same however it's encoded. Control characters, including marks that
+  change the direction of text, are refused.
 - `write` never removes a file. It notes each .md file in the output folder that belongs to no task.
 - Each article is saved whole, after it's listed. If either fails, the run stops, and later articles
   stay as they were. So the last one listed by a failed run may not be saved until the next.

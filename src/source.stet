@@ -39,8 +39,7 @@ fn tokenize(text: Str, line: Int) -> List<Token> {
   }
 }
 
-// Reads what follows an opening quote. Two quotes in a row stand for one. Runs of blanks become one
-// space, since a reader of the article couldn't tell them apart.
+// Reads what follows an opening quote. Two quotes in a row stand for one.
 fn read_quoted(edit scanner: scan.Scanner, line: Int) -> Text {
   var text = ""
   loop {
@@ -50,12 +49,22 @@ fn read_quoted(edit scanner: scan.Scanner, line: Int) -> Text {
     text.push('"')
   }
 
-  tidy = unicode.trim(text).words().list().join(" ")
+  tidy = as_seen(text)
   if tidy.is_empty() {
     fail Mistake { line, message: "there's nothing between the quotes" }
   }
 
   tidy
+}
+
+// A soft hyphen, and the spaces that have no width. These only say where a line may break.
+const break_hints: List<Text> = ["\u{ad}", "\u{200b}", "\u{2060}", "\u{feff}"]
+
+// Drops the differences that a reader of the article couldn't see, such as in blanks and in how an
+// accent is encoded.
+fn as_seen(take text: Text) -> Text {
+  for hint in break_hints { text = text.replace(hint, "") }
+  unicode.nfc(unicode.words(text).join(" "))
 }
 
 pub fn Line.mistake(self, message: Str) -> Mistake { Mistake { line: @number, message } }
