@@ -23,6 +23,12 @@ test outline {
   ["Save", "save"]                => "([0] Save | [1] save)"
 }
 
+test "two versions with the same route share every passage, even if it repeats steps" {
+  route = "ok next ok next ok"
+  shown = outline(["next ok back", route, route])
+  expect shown.count("[1, 2]") == shown.count("(")
+}
+
 type Step = open | back | save
 
 test "versions with the same route are never apart, and no branch is needless" (
