@@ -1,3 +1,5 @@
+import random
+
 // Merges routes whose steps are single words, and shows a branch as (versions: steps | …).
 fn outline(routes: [Str]) -> Text {
   parts = merge(routes.map(route => route.words().map(word => Text(word))))
@@ -31,9 +33,7 @@ test "two versions with the same route share every passage, even if it repeats s
 
 type Step = open | back | save
 
-test "versions with the same route are never apart, and no branch is needless" (
-  routes: List<List<Step>>,
-) {
+fn expect_no_needless_branch(routes: [List<Step>]) {
   parts = merge(routes.map(route => route.map(step => Text(step.name))))
   for at, part in parts {
     expect part.passages.any(passage => not passage.steps.is_empty())
@@ -47,5 +47,23 @@ test "versions with the same route are never apart, and no branch is needless" (
         if route == routes[passage.versions[0]] { expect passage.versions.has(version) }
       }
     }
+  }
+}
+
+test "versions with the same route are never apart, and no branch is needless" (
+  routes: List<List<Step>>,
+) {
+  expect_no_needless_branch(routes)
+}
+
+test "versions with the same long route are never apart, among others that differ" (seed: u64) {
+  var rng = random.new(seed)
+  for _ in 0..20 {
+    var distinct = List<List<Step>>()
+    for _ in 0..3 {
+      distinct.push(List.filled_by(rng.between(3, 12), _ => Step.all[rng.below(Step.all.size)]))
+    }
+
+    expect_no_needless_branch(List.filled_by(6, _ => distinct[rng.below(distinct.size)]))
   }
 }
