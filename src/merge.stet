@@ -156,7 +156,13 @@ data SharedStep { words: Text, positions: Cut }
 fn shared_steps(routes: [List<Text>]) -> List<SharedStep> {
   first = routes.first() else return []
   var shared = first.map(words => SharedStep { words, positions: [] })
-  for route in routes {
+  for version, route in routes {
+    // Comparing the same route again could pick other copies of a step that it repeats.
+    if routes[..version].find(route) is some(twin) {
+      for edit step in shared { step.positions.push(step.positions[twin]) }
+      continue
+    }
+
     shared = matches(shared.map(step => step.words), route).map(((kept, position)) => {
       SharedStep { ..shared[kept], positions: shared[kept].positions + [position] }
     })
