@@ -15,6 +15,14 @@
   hundreds of screens), the route goes from one setting to a near one. It changes no other setting
   if it needn't change any, but otherwise may not be the best on either count. On a map that's built
   like a puzzle, that search can give up too, and says so.
+- **Can one screen's button save another's changes?** A map can't say so. In a wizard whose Finish
+  is on the last page, or a panel that's saved by its parent's OK, the steps end without that click,
+  with no warning, and the reader loses the change. Covering that would take a new word in the maps.
+- **Should an intro be checked?** It's the author's own Markdown, and isn't. An unclosed `<!--`
+  hides all the steps, and three backticks turn them into code. The alternative is to allow only
+  plain text.
+- **Should readers be told of changes to other settings?** Only the author is. The article gives
+  such a step like any other, and doesn't say that it's only there to reveal a control.
 
 ## Rules that must always hold
 1. Every step names a control that I can see at that point, in my version.
@@ -27,7 +35,8 @@
 
 ## Other rules
 - Versions are listed in the order of their files' names. Hidden files and subfolders' files are
-  ignored, and an extension's case doesn't matter.
+  ignored, and an extension's case doesn't matter. A link that leads out of the folder is refused,
+  and so is a subfolder whose name ends in .map or .tasks.
 - Settings on one screen are made in the order that the task lists them, where that costs no steps
   and no changes to other settings. A route's steps are moved for that, but it isn't given other
   controls, and its trips to other screens stay in their order.

@@ -80,11 +80,12 @@ back, add a `leave` line for it, and an `assume` line to any version that lacks 
 All of this is about the application as the maps describe it. The proofs start once the files have
 been read.
 
-**Checked on every route, by a check that's proved right.** Whatever a reader's settings were,
-provided that they fit the map's `assume` lines:
+**Checked on every route, by a check that's proved right.** For a reader who takes every step,
+whatever their settings were, provided that they fit the map's `assume` lines:
 - Each step's control is on the screen that they're looking at, and is visible.
 - A route for ordinary staff never starts on, passes through or ends on an administrator's screen.
-- The task's settings end up as listed, and no change is left unsaved.
+- The task's settings end up as listed, and each change is saved if its own screen has a control
+  that `saves`. A Finish or OK button on some other screen isn't known to be needed.
 
 A route that failed this check would stop the program before its article was written.
 
@@ -100,15 +101,16 @@ only their version's name.
 
 These proofs leave out the title, the intro and the line for administrators. An intro is your own
 Markdown, so it could contradict or hide the steps. They use our own account of Markdown's lists and
-bold text, which hasn't been compared with a real renderer.
+bold text, which no test compares with a real renderer.
 
 **Also proved.**
-- An article's notes name every other setting that its steps leave changed for any reader, and
-  there's a reason for each version that has no route and isn't skipped. If that reason is that no
-  control makes a setting, it's true. Wording and printing these is only tested.
+- You get a note for every other setting that an article's steps leave changed, and a reason for
+  each version that has no route and isn't skipped. If that reason is that no control makes a
+  setting, it's true. Wording and printing these is only tested. They aren't in the article.
 - `show` prints no article but the one asked for. A `write` that finishes hands every task's
   article, unaltered and under that task's id, to the function that saves it.
-- `write` prints the name of an article that it finds new or changed before it saves it.
+- `write` prints the name of an article that it finds new or changed before it saves it. Reading
+  the old article to compare it is only tested.
 - `show` and a dry run change no file.
 
 **Only tested, against a model that tries everything.** It draws small maps with every kind of
@@ -123,7 +125,7 @@ control, and sets of versions that are unrelated or near copies, and follows the
 
 **Only tested, on a fixed sample.** A task with many settings gets a greedy search, whose routes may
 not be the best. The tests fail if these figures grow, but other maps can do worse: trees like
-these have reached 1.38 times the best.
+these have reached 1.38 times the best, and a task that puts back 30 other settings 1.62 times.
 
 | Maps | Length of all routes | Worst route | Avoidable changes to other settings |
 |-|-|-|-|
