@@ -258,6 +258,14 @@ test "staff get no steps for a wizard that only an administrator can finish" wit
   })
 }
 
+test "a dialog that nothing saves is refused at its first screen" with scenarios {
+  with_tool(() => {
+    map = sync_wizard.replace(`"Schedule" in "Sync wizard"`, `"Schedule" in "Sync Wizard"`)
+    expect show_with([map], sync_task)
+      == refusal("0.map:4: no control in the dialog \"Sync wizard\" `saves`")
+  })
+}
+
 test "tabs in one dialog are saved together, and other tabs one by one" with scenarios {
   with_tool(() => {
     apart = """

@@ -16,6 +16,7 @@ type Parser {
   opened: List<(Int, Text)> = [],
   tested: List<(Int, Fact)> = [],
   switched: List<(Int, Text)> = [],
+  dialogs: List<(Int, Text)> = [],
 }
 
 pub fn parse(text: Str) -> Version {
@@ -34,6 +35,7 @@ pub fn parse(text: Str) -> Version {
 
   parser.end_list()
   parser.check_references()
+  parser.check_dialogs()
   start = parser.screens.keys().first() else fail header.mistake("this version has no screens")
   Version { name, start, screens: parser.screens, assumed: parser.assumed }
 }
@@ -63,14 +65,20 @@ fn Parser.read_line(edit self, edit line: Line) {
   }
 }
 
-// screen "NAME" [for admins]
+// screen "NAME" [for admins] [in "DIALOG"]
 fn Parser.read_screen(edit self, edit line: Line) {
   name = line.quoted("the screen's name")
   if @screens.has(name) { fail line.mistake("there's already a screen \"{name}\"") }
 
-  is_for_admins = line.accept("for")
-  if is_for_admins { line.keyword("admins") }
-  @screens[name] = Screen { is_for_admins }
+  var screen = Screen { is_for_admins: line.accept("for") }
+  if screen.is_for_admins { line.keyword("admins") }
+  if line.accept("in") {
+    dialog = line.quoted("a dialog's name")
+    @dialogs.push((line.number, dialog))
+    screen.dialog = dialog
+  }
+
+  @screens[name] = screen
   @screen_name = name
   @wordings = Set()
 }
@@ -199,6 +207,19 @@ fn Parser.check_references(self) {
         line,
         message: "this has two positions, but `{setting}` has more values in this map",
       }
+    }
+  }
+}
+
+fn Parser.check_dialogs(self) {
+  var saved = Set<Text>()
+  for _, screen in @screens {
+    if screen.needs_saving and screen.dialog is some(dialog) { saved.add(dialog) }
+  }
+
+  for (line, dialog) in @dialogs {
+    if not saved.has(dialog) {
+      fail Mistake { line, message: "no control in the dialog \"{dialog}\" `saves`" }
     }
   }
 }

@@ -6,7 +6,7 @@ const sample = """
     menu "Tools" opens "Options"
     button "Help"
 
-  screen "Options" for admins
+  screen "Options" for admins in "Preferences"
     tab "Mail" opens "Inbox"
     switch "Sounds" sets sounds
     checkbox "Hide previews" sets previews to off otherwise on when sounds is on and tips is on
@@ -34,7 +34,7 @@ test "a map gives its screens, and readers start on the first" {
   }
 
   options = screen_of(version, "Options")
-  expect options.is_for_admins and options.needs_saving
+  expect options.is_for_admins and options.needs_saving and options.dialog == "Preferences"
 }
 
 test "each thing that can be done to a control has its words and its effect" {
@@ -74,6 +74,8 @@ test mistake_on_screen {
   `screen "A"`                         => `3: there's already a screen "A"`
   `screen "B" for admin`               => "3: expected `admins`, but found `admin`"
   `screen "B" admins`                  => "3: expected the end of the line, but found `admins`"
+  `screen "B" in D`                    => "3: expected a dialog's name in double quotes, but found `D`"
+  `screen "B" in "D" for admins`       => "3: expected the end of the line, but found `for`"
   `button "B" opens "Nowhere"`         => `3: there's no screen "Nowhere"`
   `switch "S" sets s when s is yes`    => "3: nothing in this map sets `s` to `yes`"
   `switch "S" sets s to a otherwise a` => "3: the two positions need different values"
@@ -90,4 +92,14 @@ test "a switch can't stand for a setting that has a third value" {
     each("assume s is auto", `button "B" sets s to auto`, `switch "T" sets s to on otherwise auto`)
   expect mistake_on_screen("switch \"S\" sets s\n{other}")
     == "3: this has two positions, but `s` has more values in this map"
+}
+
+test "a dialog needs a control that saves, on any one of its own screens" {
+  dialog = "screen \"B\" in \"D\"\nscreen \"C\" in \" D \""
+  ok = `button "OK" saves`
+  expect mistake_on_screen("{dialog}\n{ok}") == "none"
+
+  elsewhere = each(`screen "D"`, `screen "E" in "d"`)
+  expect mistake_on_screen("{dialog}\n{elsewhere}\n{ok}")
+    == "3: no control in the dialog \"D\" `saves`"
 }
