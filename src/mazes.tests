@@ -11,7 +11,29 @@ const values: List<List<Value>> = [
   [:on, :off, :auto],
 ]
 
+// Half of these have dialogs, each with a control that saves on at least one of its screens.
 pub fn random_app(edit rng: Rng) -> App {
+  var app = random_app_without_dialogs(edit rng)
+  if rng.below(2) == 0 { return app }
+
+  for edit page in app.pages {
+    if rng.below(5) > 0 {
+      page.dialog = if rng.below(4) == 0 { 1 } else { 0 }
+    }
+  }
+
+  for dialog in 0..2 {
+    members = List.filled_by(app.pages.size, at => at).filter(at => app.pages[at].dialog == dialog)
+    if members.any(at => app.pages[at].can_save()) { continue }
+    at = rng.choice(members) else continue
+    finish = Effect { ..random_effect(edit rng, app.pages.size - 1), saves: true }
+    app.pages[at].controls.push(Control { label: "Finish", kind: :button(finish) })
+  }
+
+  app
+}
+
+pub fn random_app_without_dialogs(edit rng: Rng) -> App {
   var app = App { pages: [], values, assumed: random_positions(edit rng, 0, 3) }
   page_count = rng.between(1, 5)
   for number in 0..page_count {

@@ -20,7 +20,12 @@ pub type Kind =
 
 pub data Control { label: Text, kind: Kind, shown_when: List<Position> = [] }
 
-pub data Page { name: Text, is_for_admins: Bool = false, controls: List<Control> = [] }
+pub data Page {
+  name: Text,
+  is_for_admins: Bool = false,
+  dialog: Int? = none,
+  controls: List<Control> = [],
+}
 
 pub data App {
   pages: List<Page>,
@@ -72,11 +77,13 @@ pub fn Control.can_set(self, position: Position) -> Bool {
 
 fn Page.steps(self) -> List<Step> { @controls.flat_map(control => control.steps()) }
 
-pub fn Page.needs_saving(self) -> Bool {
+pub fn Page.can_save(self) -> Bool {
   @controls.any(control => {
     control.kind is :button(effect) | :menu(effect) | :tab(effect) and effect.saves
   })
 }
+
+pub fn Page.needs_saving(self) -> Bool { @dialog is not none or @can_save() }
 
 // The positions that some control or option depends on.
 pub fn App.conditions(self) -> List<Position> {
@@ -107,7 +114,9 @@ fn App.press(self, job: Job, before: Readers, step: Step) -> Readers? {
 
   if step.effect.saves { after.have_unsaved = false }
   if step.effect.opens is some(page) {
-    if after.have_unsaved or (@pages[page].is_for_admins and not job.is_for_admins) { return none }
+    is_same_dialog = @pages[before.page].dialog is some(dialog) and @pages[page].dialog == dialog
+    if after.have_unsaved and not is_same_dialog { return none }
+    if @pages[page].is_for_admins and not job.is_for_admins { return none }
     after.page = page
   }
 

@@ -5,7 +5,9 @@ pub fn map_text(app: App, version: Str) -> Text {
   var lines: List<Text> = ["version \"{version}\""]
   for position in app.assumed { lines.push("assume {fact(position, "is")}") }
   for page in app.pages {
-    lines.push("screen \"{page.name}\"{audience(page.is_for_admins)}")
+    // A dialog's name may also be a screen's.
+    dialog = if page.dialog is some(number) { " in \"P{number}\"" } else { "" }
+    lines.push("screen \"{page.name}\"{audience(page.is_for_admins)}{dialog}")
     lines.extend(page.controls.map(control => control_text(app, control)))
   }
 

@@ -26,11 +26,16 @@ pub spec fn holds_after(before: Settings, steps: [Action], fact: Fact) -> Bool {
   }
 }
 
+spec fn dialog_after(version: Version, steps: [Action]) -> Text? {
+  try version.screens.get(screen_after(version, steps))?.dialog
+}
+
 // Whether a change has been made on a screen that needs saving, and not saved since.
 spec fn is_unsaved_after(version: Version, steps: [Action]) -> Bool {
   last = steps.last() else return false
   earlier = steps[..steps.size - 1]
-  needs_saving = version.screens.get(screen_after(version, earlier))?.needs_saving else false
+  needs_saving = dialog_after(version, earlier) is not none
+    or (version.screens.get(screen_after(version, earlier))?.needs_saving else false)
   not last.saves
     and (is_unsaved_after(version, earlier) or (needs_saving and last.sets is not none))
 }
@@ -63,8 +68,37 @@ pub spec fn leaves_settings(before: Settings, steps: [Action], goals: [Fact]) ->
 
 pub spec fn loses_no_change(version: Version, steps: [Action]) -> Bool {
   not is_unsaved_after(version, steps) and every done in 0..steps.size {
-    if steps[done].opens is not none { not is_unsaved_after(version, steps[..done + 1]) }
+    if drops_changes(version, steps[..done + 1]) {
+      not is_unsaved_after(version, steps[..done + 1])
+    }
   }
+}
+
+// Whether the last step opens a screen, other than from one screen of a dialog to another.
+spec fn drops_changes(version: Version, steps: [Action]) -> Bool {
+  last = steps.last() else return false
+  dialog = dialog_after(version, steps[..steps.size - 1])
+  last.opens is not none and (dialog is none or dialog_after(version, steps) != dialog)
+}
+
+// Whether step `at` or a later one saves, and the reader is in the dialog all the way there.
+spec fn is_saved_in(dialog: Text, version: Version, steps: [Action], at: Size) -> Bool {
+  any saved in at..steps.size {
+    steps[saved].saves
+      and every done in at..=saved { dialog_after(version, steps[..done]) == dialog }
+  }
+}
+
+// What rule 3 comes to in a wizard or a set of tabs: after a change, the steps don't stop short of
+// Finish, and don't count on a button that belongs to something else.
+pub proof fn dialog_is_saved(dialog: Text, version: Version, steps: [Action], at: Size) {
+  require loses_no_change(version, steps) and at < steps.size
+  require dialog_after(version, steps[..at]) == dialog
+  require steps[at].sets is not none or is_unsaved_after(version, steps[..at])
+  claim is_saved_in(dialog, version, steps, at)
+  decreases steps.size - at
+
+  if not steps[at].saves { dialog_is_saved(dialog, version, steps, at + 1) }
 }
 
 pub spec fn does_task(version: Version, task: Task, before: Settings, steps: [Action]) -> Bool {
@@ -103,7 +137,7 @@ pub fn is_valid(version: Version, task: Task, steps: [Action]) -> Bool {
     }
 
     invariant every i in 0..done {
-      if steps[i].opens is not none { not is_unsaved_after(version, steps[..i + 1]) }
+      if drops_changes(version, steps[..i + 1]) { not is_unsaved_after(version, steps[..i + 1]) }
     }
 
     screen = version.screens.get(at) else return false

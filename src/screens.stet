@@ -26,7 +26,7 @@ pub data Action {
 
 pub data Screen {
   is_for_admins: Bool = false,
-  dialog: Text? = none,  // The screens that give the same name here are saved together.
+  dialog: Text? = none,        // The screens that give the same name here are saved together.
   needs_saving: Bool = false,  // A change here lasts only once an action has saved it.
   actions: List<Action> = [],
 }

@@ -105,7 +105,7 @@ test "in large trees, greedy routes are little longer than the best" {
 test "in small tangled maps, greedy routes are seldom worse than the best" {
   var rng = random.new(1), costs = List<(Cost, Cost)>()
   while costs.size < 1000 {
-    app = mazes.random_app(edit rng)
+    app = mazes.random_app_without_dialogs(edit rng)
     job = mazes.random_job(edit rng)
     if app.least_cost(job) is some(best) and best.1 > 1 {
       costs.push((cost_by(:greedy, app, job) else panic("the model found a route"), best))
