@@ -15,9 +15,6 @@
   hundreds of screens), the route goes from one setting to a near one. It changes no other setting
   if it needn't change any, but otherwise may not be the best on either count. On a map that's built
   like a puzzle, that search can give up too, and says so.
-- **Can one screen's button save another's changes?** A map can't say so. In a wizard whose Finish
-  is on the last page, or a panel that's saved by its parent's OK, the steps end without that click,
-  with no warning, and the reader loses the change. Covering that would take a new word in the maps.
 - **Should an intro be checked?** It's the author's own Markdown, and isn't. An unclosed `<!--`
   hides all the steps, and three backticks turn them into code. The alternative is to allow only
   plain text.
@@ -27,7 +24,8 @@
 ## Rules that must always hold
 1. Every step names a control that I can see at that point, in my version.
 2. If I'm ordinary staff, an article never takes me through an administrator's screen.
-3. When I've followed the steps, my settings are as the task lists them, and they're saved.
+3. When I've followed the steps, my settings are as the task lists them, and they're saved, even if
+   the button that saves them is on another screen of the dialog.
 4. Versions share a passage only when its steps are identical, word for word. Reading the passages
    for my version gives me my version's route, with nothing added, lost or moved.
 5. If a task can be done in my version, I get a short route. If I get none, the article says so,

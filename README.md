@@ -62,6 +62,25 @@ a quote inside one. Settings, values and task ids are names that you make up, fr
 - On a screen with a control that `saves`, a route saves its changes before it leaves or ends.
 - Describe an open menu, a tab or a panel that closes by itself as a screen of its own.
 
+Use `in` wherever one screen's button saves another's changes, as in a wizard, or tabs that share
+one OK. **A wizard that's mapped without `in` loses its Finish:** the steps end at the last setting,
+with no warning.
+
+    screen "Folders" in "Sync wizard"                         # `in` goes after any `for admins`
+      checkbox "Sync calendar" sets calendar
+      button "Next" opens "Schedule"
+
+    screen "Schedule" in "Sync wizard"
+      button "Back" opens "Folders"
+      button "Finish" saves opens "Inbox"
+
+- The screens of a map that give the same name after `in` make one dialog. That name needn't be a
+  screen's, and is never in an article.
+- A control that `saves`, on any screen of a dialog, saves the changes on all of them. A dialog with
+  no such control is a mistake.
+- A route may move among a dialog's screens with changes unsaved, and they reveal controls as usual.
+  It saves before it ends, and before it opens any other screen.
+
 ## Tasks
 
     task out-of-office "Tell your contacts that you're away"   # saved as out-of-office.md
@@ -84,8 +103,9 @@ been read.
 whatever their settings were, provided that they fit the map's `assume` lines:
 - Each step's control is on the screen that they're looking at, and is visible.
 - A route for ordinary staff never starts on, passes through or ends on an administrator's screen.
-- The task's settings end up as listed, and each change is saved if its own screen has a control
-  that `saves`. A Finish or OK button on some other screen isn't known to be needed.
+- The task's settings end up as listed.
+- A change in a dialog is saved by a control of that dialog, before the reader leaves it or the
+  steps end. Any other change is saved if its own screen has a control that `saves`.
 
 A route that failed this check would stop the program before its article was written.
 
@@ -114,7 +134,8 @@ bold text, which no test compares with a real renderer.
 - `show` and a dry run change no file.
 
 **Only tested, against a model that tries everything.** It draws small maps with every kind of
-control, and sets of versions that are unrelated or near copies, and follows the articles' text.
+control, with and without dialogs, and sets of versions that are unrelated or near copies, and
+follows the articles' text.
 - The files are read rightly, and a step's verb, such as "Turn on", is the right one.
 - A route is found when there is one, and it's the best, unless the greedy search was needed. Even
   then, it changes no other setting if the task can be done without.
@@ -130,7 +151,7 @@ these have reached 1.38 times the best, and a task that puts back 30 other setti
 | Maps | Length of all routes | Worst route | Avoidable changes to other settings |
 |-|-|-|-|
 | 500 trees of 25 screens, with tasks of 12 settings | 1.09 times the best | 1.28 times | none, tested on other such trees |
-| 1,000 small tangled maps | 1.03 times the best | 2.34 times | 9 in all |
+| 1,000 small tangled maps, without dialogs | 1.03 times the best | 2.34 times | 9 in all |
 
 **Only tested, in other ways.** That a faulty map is refused, such as one in which two controls on a
 screen would get the same words. That versions which agree are merged. The exit codes, and that a

@@ -176,7 +176,7 @@ fn Parser.add(edit self, line: Line, action: Action) {
   }
 
   edit screen = @screens.get(name) else panic("read_screen added the screen")
-  if action.saves { screen.needs_saving = true }
+  if action.saves { screen.can_save = true }
   screen.actions.push(action)
 }
 
@@ -214,7 +214,7 @@ fn Parser.check_references(self) {
 fn Parser.check_dialogs(self) {
   var saved = Set<Text>()
   for _, screen in @screens {
-    if screen.needs_saving and screen.dialog is some(dialog) { saved.add(dialog) }
+    if screen.can_save and screen.dialog is some(dialog) { saved.add(dialog) }
   }
 
   for (line, dialog) in @dialogs {

@@ -34,7 +34,7 @@ test "a map gives its screens, and readers start on the first" {
   }
 
   options = screen_of(version, "Options")
-  expect options.is_for_admins and options.needs_saving and options.dialog == "Preferences"
+  expect options.is_for_admins and options.can_save and options.dialog == "Preferences"
 }
 
 test "each thing that can be done to a control has its words and its effect" {

@@ -17,6 +17,7 @@ pub data Move {
   achieves: Size?,
   undoes: Facts,  // The facts that are false after it.
   leaves_unsaved: Bool,
+  keeps_changes: Bool,   // Those that are unsaved can still be saved after it.
   is_change: Bool,       // It may give a setting a new value.
   is_side_effect: Bool,  // And the task doesn't list that setting.
 }
@@ -76,7 +77,7 @@ pub fn puzzle_for(version: Version, task: Task) -> Puzzle? {
     from = screen_numbers.get(name) else continue
     for action in screen.actions {
       to = screen_numbers.get(action.opens else name) else continue
-      move = numbering.move_for(task, screen, action, from, to) else continue
+      move = numbering.move_for(version, task, screen, action, from, to) else continue
       rank = rank_of(task, name, action)
       ranked.push((rank, move))
       if incidental_change(task, action) is some(change) {
@@ -98,6 +99,7 @@ pub fn puzzle_for(version: Version, task: Task) -> Puzzle? {
 // Returns none for an action that can't help with the task.
 fn Numbering.move_for(
   self,
+  version: Version,
   task: Task,
   screen: Screen,
   action: Action,
@@ -115,7 +117,8 @@ fn Numbering.move_for(
     excludes: @rivals_of(action.conditions),
     achieves,
     undoes: if action.sets is some(change) { @rivals_of([change]) } else { BitSet.new() },
-    leaves_unsaved: screen.needs_saving and action.sets is not none and not action.saves,
+    leaves_unsaved: screen.needs_saving() and action.sets is not none and not action.saves,
+    keeps_changes: version.keeps_changes(screen, action),
     is_change: action.sets is not none,
     is_side_effect: action.sets is some(change) and not task.lists(change.setting),
   }

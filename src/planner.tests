@@ -75,6 +75,24 @@ test "changes are saved once, before leaving their screen" {
   expect route_for(screens, "c on, a on") == "A+ OK C+"
 }
 
+test "a wizard whose Finish is out of reach has no route, however long the task" {
+  count = each(1, 30)
+  switches = List.filled_by(count, n => "switch \"S{n}\" sets s{n}").join("\n")
+  screens = """
+    screen "Home"
+      {switches}
+      button "Set up" opens "First"
+    screen "First" in "Wizard"
+      switch "A" sets a
+      button "Cancel" opens "Home"
+    screen "Last" in "Wizard"
+      button "Finish" saves opens "Home"
+    """
+
+  goals = List.filled_by(count, n => "s{n} on").join(",")
+  expect route_for(screens, "{goals}, a on") == NoRoute.no_order.reason()
+}
+
 test "a shortcut isn't worth changing a setting that the task doesn't list" {
   screens = """
     screen "Home"

@@ -35,7 +35,7 @@ spec fn is_unsaved_after(version: Version, steps: [Action]) -> Bool {
   last = steps.last() else return false
   earlier = steps[..steps.size - 1]
   needs_saving = dialog_after(version, earlier) is not none
-    or (version.screens.get(screen_after(version, earlier))?.needs_saving else false)
+    or (version.screens.get(screen_after(version, earlier))?.can_save else false)
   not last.saves
     and (is_unsaved_after(version, earlier) or (needs_saving and last.sets is not none))
 }
@@ -146,14 +146,12 @@ pub fn is_valid(version: Version, task: Task, steps: [Action]) -> Bool {
 
     if step.sets is some(change) {
       certain[change.setting] = change.value
-      if screen.needs_saving { is_unsaved = true }
+      if screen.needs_saving() { is_unsaved = true }
     }
 
     if step.saves { is_unsaved = false }
-    if step.opens is some(next) {
-      if is_unsaved { return false }
-      at = next
-    }
+    if is_unsaved and not version.keeps_changes(screen, step) { return false }
+    if step.opens is some(next) { at = next }
   }
 
   last_screen = version.screens.get(at) else return false

@@ -15,8 +15,13 @@ const office = """
   """
 
 // Whether clicking these buttons is a valid way to a dark theme.
-fn accepts(clicks: Str, audience: task_list.Audience = :staff, assumption: Str = "") -> Bool {
-  version = version_of("{assumption}\n{office}")
+fn accepts(
+  clicks: Str,
+  audience: task_list.Audience = :staff,
+  assumption: Str = "",
+  map: Str = office,
+) -> Bool {
+  version = version_of("{assumption}\n{map}")
   actions = version.screens.values().flat_map(screen => screen.actions)
   steps = clicks.words().map(label => {
     actions.first_where(action => action.label == label) else panic("the map has that button")
@@ -46,4 +51,23 @@ test "a route has to reach the goal, and save it before leaving the screen" {
   expect not accepts("Unlock Options Apply")
   expect not accepts("Unlock Options Dark")
   expect not accepts("Unlock Options Dark Back Options Apply")
+}
+
+test "a dialog's change may be carried to its other screens, and no further" {
+  map = """
+    screen "Theme" in "Wizard"
+      button "Dark" sets theme to dark
+      button "Next" opens "Summary"
+      button "Fonts" opens "Fonts"
+    screen "Summary" in "Wizard"
+      button "Back" opens "Theme"
+      button "Finish" saves
+    screen "Fonts" in "Fonts"
+      button "Apply" saves
+      button "Close" opens "Summary"
+    """
+
+  expect accepts(each("Dark Next Finish", "Dark Next Back Next Finish Back Fonts"), map: map)
+  refused = each("Dark", "Dark Next", "Next Finish Back Dark", "Dark Fonts Apply Close Finish")
+  expect not accepts(refused, map: map)
 }

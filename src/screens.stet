@@ -26,14 +26,24 @@ pub data Action {
 
 pub data Screen {
   is_for_admins: Bool = false,
-  dialog: Text? = none,        // The screens that give the same name here are saved together.
-  needs_saving: Bool = false,  // A change here lasts only once an action has saved it.
+  dialog: Text? = none,    // The screens that give the same name here are saved together.
+  can_save: Bool = false,  // One of its own actions saves.
   actions: List<Action> = [],
 }
+
+// Whether a change here lasts only once an action has saved it.
+pub fn Screen.needs_saving(self) -> Bool { @can_save or @dialog is not none }
 
 pub data Version {
   name: Text,
   start: Text,  // The name of the screen that readers start on.
   screens: Map<Text, Screen>,
   assumed: Map<Text, Text>,  // The settings whose starting value is the same for every reader.
+}
+
+// Whether unsaved changes outlast this action on this screen. They do unless it opens a screen, and
+// even then if both are in one dialog.
+pub fn Version.keeps_changes(self, screen: Screen, action: Action) -> Bool {
+  next = action.opens else return true
+  screen.dialog is some(dialog) and @screens.get(next) is some(opened) and opened.dialog == dialog
 }

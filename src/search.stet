@@ -108,12 +108,11 @@ fn is_met_at_start(puzzle: Puzzle, need: Need) -> Bool {
 // Returns what has to be true before a move for `after` to be true after it, or none if the move
 // can't bring that about or does nothing toward it.
 fn need_before(move: Move, after: Need) -> Need? {
-  opens_screen = move.action.opens is not none
-  ends_saved = after.must_be_saved or opens_screen
+  ends_saved = after.must_be_saved or not move.keeps_changes
   if move.undoes.has_any(after.facts) or (ends_saved and move.leaves_unsaved) { return none }
 
   helps = (move.achieves is some(fact) and after.facts.has(fact))
-    or (opens_screen and after.screen is not none)
+    or (move.action.opens is not none and after.screen is not none)
     or (move.action.saves and after.must_be_saved)
   if not helps { return none }
 
