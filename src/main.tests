@@ -361,3 +361,49 @@ test "one dialog is saved before another is opened" with scenarios {
     expect show_with([map], task) == CommandResult { stdout }
   })
 }
+
+test "a long task that has to change one other setting changes no second one" with scenarios {
+  with_tool(() => {
+    numbers = List.filled_by(14, n => n + 1)
+    map = """
+      version "Sheets 9"
+      screen "Home"
+        button "Advanced" sets advanced to on opens "Setup"
+      screen "Setup"
+        {numbers.map(n => "switch \"S{n}\" sets s{n}").join("\n")}
+        button "Options" opens "Options"
+        button "Unprotect" sets protection to off opens "Unprotected"
+      screen "Options"
+        switch "Macros" sets macros
+        switch "Scripts" sets scripts
+      screen "Unprotected"
+        switch "Allow macros" sets macros
+        switch "Allow scripts" sets scripts
+      """
+
+    task = """
+      task setup "Set up a new computer"
+        {numbers.map(n => "leave s{n} on").join("\n")}
+        leave macros on
+        leave scripts on
+      """
+
+    stdout = """
+      # Set up a new computer
+
+      These steps are for **Sheets 9**.
+
+      Start on the **Home** screen. If a switch, checkbox or list is already as a step says, leave it and go on.
+
+      1. Click **Advanced**.
+      {numbers.map(n => "{n + 1}. Turn on **S{n}**.").join("\n")}
+      16. Click **Options**.
+      17. Turn on **Macros**.
+      18. Turn on **Scripts**.
+
+      """
+
+    stderr = "helpmaps: note: setup: the steps for \"Sheets 9\" also set `advanced` to `on`\n"
+    expect show_with([map], task) == CommandResult { stdout, stderr }
+  })
+}
