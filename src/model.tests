@@ -33,7 +33,11 @@ pub data App {
   assumed: List<Position> = [],
 }
 
-pub data Job { goals: List<Position>, is_for_admins: Bool = false }
+pub data Job {
+  goals: List<Position>,
+  is_for_admins: Bool = false,
+  spared: List<Int> = [],  // The settings that no step may change, for any reader.
+}
 
 // Something that a reader can do, and the words that an article would give for it.
 data Step { words: Text, shown_when: List<Position>, effect: Effect }
@@ -108,6 +112,7 @@ fn App.press(self, job: Job, before: Readers, step: Step) -> Readers? {
 
   var after = before
   if step.effect.sets is some(change) {
+    if job.spared.has(change.setting) and not before.all_have([change]) { return none }
     after.values[change.setting] = [change.value]
     if @pages[before.page].needs_saving() { after.have_unsaved = true }
   }
@@ -242,6 +247,18 @@ fn App.explore(self, job: Job) -> Map<Readers, Cost> {
 
 pub fn App.least_cost(self, job: Job) -> Cost? {
   @explore(job).filter_map((readers, cost) => if job.is_done(readers) { cost } else { none }).min()
+}
+
+// The unlisted settings that a route changes, but that another route does without while changing no
+// new one.
+pub fn App.needless_changes(self, job: Job, route: [Text]) -> List<Int> {
+  walk = @walk(job, route) else panic("the route doesn't do the job")
+  unlisted = List.filled_by(@values.size, setting => setting).filter(at => not job.lists(at))
+  changed = unlisted.filter(at => walk.changes.any(change => change.position.setting == at))
+  changed.filter(setting => {
+    spared = unlisted.filter(other => other == setting or not changed.has(other))
+    @least_cost(Job { ..job, spared }) is not none
+  })
 }
 
 pub fn App.has_control_for(self, goal: Position) -> Bool {

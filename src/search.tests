@@ -39,12 +39,16 @@ test "the greedy search doesn't make a setting that an earlier step has made" {
   expect steps.map(step => step.label) == ["Terms", "Finish", "Next", "Labs", "Trace"]
 }
 
-// The cost of the route that a search finds, if it finds one.
-fn cost_by(strategy: Strategy, app: App, job: Job) -> Cost? {
+// The words of the route that a search finds, if it finds one.
+fn route_by(strategy: Strategy, app: App, job: Job) -> List<Text>? {
   (version, task) = samples.parsed(app, job)
   puzzle = try moves.puzzle_for(version, task)
   :found(steps) = search(puzzle, Reach(puzzle), strategy, 1_000_000_000) else return none
-  app.follow(job, steps.map(step => wording.step(step))) else panic("the route doesn't do the job")
+  steps.map(step => wording.step(step))
+}
+
+fn cost_by(strategy: Strategy, app: App, job: Job) -> Cost? {
+  app.follow(job, try route_by(strategy, app, job)) else panic("the route doesn't do the job")
 }
 
 test "in a large tree, the exact search finds the best route" (seed: u64) {
@@ -71,6 +75,26 @@ test "the greedy search changes no other setting if the job can be done without"
   job = trees.random_job(edit rng, app, 16)  // It lists all the settings that reveal a control.
   tempting = trees.with_costly_twins(edit rng, trees.with_costly_shortcuts(edit rng, app))
   expect cost_by(:greedy, tempting, job) is some((0, _))
+}
+
+test "in any map, a greedy route needs each other setting that it changes" (seed: u64) {
+  var rng = random.new(seed)
+  for _ in 0..50 {
+    app = mazes.random_app(edit rng)
+    job = mazes.random_job(edit rng)
+    if route_by(:greedy, app, job) is some(route) { expect app.needless_changes(job, route) == [] }
+  }
+}
+
+test "where most buttons change a setting, a greedy route needs each that it changes" (seed: u64) {
+  var rng = random.new(seed)
+  for _ in 0..5 {
+    tree = trees.random_app(edit rng, 4, 3)
+    job = trees.random_job(edit rng, tree, 3)
+    app = trees.with_tolls(edit rng, tree)
+    route = route_by(:greedy, app, job) else panic("a tree has a route for any job")
+    expect app.needless_changes(job, route) == []
+  }
 }
 
 // How some greedy routes compare with the best ones.

@@ -1,7 +1,7 @@
 // Draws applications that are laid out as real ones are. The screens form a tree with a way back
 // from each, every setting has one control, and a control may be revealed by the one before it.
 import random { Rng }
-import ./model { App, Control, Cost, Effect, Job, Kind, ListOption, Page, Position }
+import ./model { App, Control, Cost, Effect, Job, Kind, ListOption, Page, Position, Value }
 
 pub fn random_app(edit rng: Rng, page_count: Int, setting_count: Int) -> App {
   var app = App { pages: List.filled_by(page_count, at => Page { name: "P{at}" }), values: [] }
@@ -134,4 +134,31 @@ pub fn with_costly_twins(edit rng: Rng, app: App) -> App {
   }
 
   tempting
+}
+
+// Gives each screen a twin with the same controls, and has most of the buttons that open a screen
+// change one of three new settings. Some of those may be unavoidable, and others a matter of choice.
+pub fn with_tolls(edit rng: Rng, app: App) -> App {
+  var tolled = App { ..app, pages: app.pages + app.pages }
+  for _ in 0..3 { tolled.values.push([:on, :off]) }
+  if rng.below(2) == 0 { tolled.assumed.push(Position { setting: app.values.size, value: :on }) }
+
+  for at in app.pages.size..tolled.pages.size {
+    tolled.pages[at].name = "P{at}"
+    way_in = Control { label: "To {at}", kind: :button(Effect { opens: at }) }
+    tolled.pages[rng.below(at)].controls.push(way_in)
+  }
+
+  for edit page in tolled.pages {
+    saves = page.needs_saving()
+    for edit control in page.controls {
+      if control.kind is :button(effect) | :menu(effect) | :tab(effect) and rng.below(4) > 0 {
+        value: Value = if rng.below(2) == 0 { :on } else { :off }
+        sets = Position { setting: app.values.size + rng.below(3), value }
+        control.kind = :button(Effect { ..effect, sets, saves })
+      }
+    }
+  }
+
+  tolled
 }
