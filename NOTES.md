@@ -1,25 +1,9 @@
 # Notes
 
 ## Open questions
-- **What do a reader's settings look like before they start?** The spec doesn't say, and people
-  change their settings. So a route relies on no setting that it hasn't made itself, unless the
-  version's map says that it holds for everyone.
-- **What if a task can't be done in one version?** The article is still written, and says that it
-  has no steps for that version. The command says why, and exits with 1. Keeping the old article
-  would leave steps on show that no longer work.
-- **May a route change a setting that its task doesn't list?** It has to, when that setting reveals
-  a control. It avoids such changes, even at the cost of more clicks, and tells the author of those
-  that remain. It doesn't undo them, since it can't know what the reader had before.
-- **How short is a short route?** It has the fewest changes to other settings, and then the fewest
-  steps. If a task has too many settings for that search (roughly a dozen, or fewer on a map with
-  hundreds of screens), the route goes from one setting to a near one. It changes no other setting
-  if it needn't change any, but otherwise may not be the best on either count. On a map that's built
-  like a puzzle, that search can give up too, and says so.
 - **Should an intro be checked?** It's the author's own Markdown, and isn't. An unclosed `<!--`
   hides all the steps, and three backticks turn them into code. The alternative is to allow only
   plain text.
-- **Should readers be told of changes to other settings?** Only the author is. The article gives
-  such a step like any other, and doesn't say that it's only there to reveal a control.
 
 ## Rules that must always hold
 1. Every step names a control that I can see at that point, in my version.
@@ -30,15 +14,23 @@
    for my version gives me my version's route, with nothing added, lost or moved.
 5. If a task can be done in my version, I get a short route. If I get none, the article says so,
    and its author is told why.
+6. A long task changes no setting of mine that it could do without, within the limit that README.md
+   gives. That comes before the number of steps.
 
 ## Other rules
+- A route relies on no setting that it hasn't made itself, unless the version's map assumes it.
+- A route doesn't undo its changes to other settings, since it can't know what the reader had
+  before. Only the author is told of them, and the article gives such a step like any other.
+- If the greedy search gives up before it has any route, the version has no steps, and the author is
+  told that there may be a route.
 - Versions are listed in the order of their files' names. Hidden files and subfolders' files are
   ignored, and an extension's case doesn't matter. A link that leads out of the folder is refused,
   and so is a subfolder whose name ends in .map or .tasks.
 - Settings on one screen are made in the order that the task lists them, where that costs no steps
   and no changes to other settings. A route's steps are moved for that, but it isn't given other
   controls, and its trips to other screens stay in their order.
-- A step counts as a change to a setting unless every reader has that value already.
+- A step counts as a change to a setting unless every reader has that value already, even if a later
+  step puts it back.
 - A step outside a branch is shared by every version that has steps. Branches don't nest, so inside
   one, versions share a passage only if they agree on all of it.
 - One shared step between two branches is repeated inside a single branch instead.

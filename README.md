@@ -95,6 +95,17 @@ with no warning.
 If a route has to change some other setting to reveal a control, you get a note. To have it put
 back, add a `leave` line for it, and an `assume` line to any version that lacks that setting.
 
+A route has the fewest changes to other settings, and then the fewest steps. A task with more than
+about a dozen settings is too long for that, and gets a greedy search. Its route may be longer than
+the best, but it needs each other setting that it changes: no route does the task while changing
+only the rest of them, or fewer.
+
+**The limit.** That takes one more search for each such setting. A search gives up after 1,000
+million units of work, which takes a few seconds and covers about 5 million partial routes at most.
+If one does, the route in hand stands, with its note, and the remaining settings are still tried.
+That can happen on a map that's built like a puzzle, or on one with hundreds of screens whose Back
+buttons change settings, where a task of 100 settings can take a minute.
+
 ## How far to trust it
 All of this is about the application as the maps describe it. The proofs start once the files have
 been read.
@@ -138,7 +149,7 @@ control, with and without dialogs, and sets of versions that are unrelated or ne
 follows the articles' text.
 - The files are read rightly, and a step's verb, such as "Turn on", is the right one.
 - A route is found when there is one, and it's the best, unless the greedy search was needed. Even
-  then, it changes no other setting if the task can be done without.
+  then, it needs each other setting that it changes, within the limit above.
 - A reader who leaves out a switch, checkbox or list that's already right still does the task.
 - The other reasons for having no route are true.
 - Settings on one screen are made in the task's order. In a tree of screens, that's compared with
@@ -151,7 +162,9 @@ these have reached 1.38 times the best, and a task that puts back 30 other setti
 | Maps | Length of all routes | Worst route | Avoidable changes to other settings |
 |-|-|-|-|
 | 500 trees of 25 screens, with tasks of 12 settings | 1.09 times the best | 1.28 times | none, tested on other such trees |
-| 1,000 small tangled maps, without dialogs | 1.03 times the best | 2.34 times | 9 in all |
+| 1,000 small tangled maps, without dialogs | 1.03 times the best | 2.34 times | 4 in all |
+
+Changes are counted in steps there, and against the best route, which may change different settings.
 
 **Only tested, in other ways.** That a faulty map is refused, such as one in which two controls on a
 screen would get the same words. That versions which agree are merged. The exit codes, and that a

@@ -17,9 +17,9 @@ pub data Move {
   achieves: Size?,
   undoes: Facts,  // The facts that are false after it.
   leaves_unsaved: Bool,
-  keeps_changes: Bool,   // Those that are unsaved can still be saved after it.
-  is_change: Bool,       // It may give a setting a new value.
-  is_side_effect: Bool,  // And the task doesn't list that setting.
+  keeps_changes: Bool,  // Those that are unsaved can still be saved after it.
+  is_change: Bool,      // It may give a setting a new value.
+  side_effect: Text?,   // That setting, if the task doesn't list it.
 }
 
 pub data Puzzle {
@@ -120,7 +120,11 @@ fn Numbering.move_for(
     leaves_unsaved: screen.needs_saving() and action.sets is not none and not action.saves,
     keeps_changes: version.keeps_changes(screen, action),
     is_change: action.sets is not none,
-    is_side_effect: action.sets is some(change) and not task.lists(change.setting),
+    side_effect: if action.sets is some(change) and not task.lists(change.setting) {
+      change.setting
+    } else {
+      none
+    },
   }
 }
 
@@ -140,7 +144,7 @@ fn Numbering.when_already_so(self, move: Move, change: Fact) -> Move {
     excludes: @rivals_of(needed),
     achieves: none,
     is_change: false,
-    is_side_effect: false,
+    side_effect: none,
   }
 }
 

@@ -115,7 +115,9 @@ fn both_routes(app: App, job: Job) -> List<List<Text>> {
   :found(greedy) =
     search.search(puzzle, Reach(puzzle), :greedy, 1_000_000_000) else panic("there's a route")
 
-  [best, in_task_order(version, task, greedy)].map(steps => steps.map(step => wording.step(step)))
+  [best, in_task_order(version, task, greedy.steps)].map(
+    steps => steps.map(step => wording.step(step))
+  )
 }
 
 test "in a tree of screens, no order of a route's steps is nearer to the task's" (seed: u64) {

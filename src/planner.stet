@@ -44,7 +44,7 @@ pub fn find_route(version: Version, task: Task) -> List<Action> {
     if task.audience is :admins or reason is :too_tangled { fail reason }
 
     // What stops even an administrator is the more useful thing to report, if it can be found.
-    _ = propose(version, Task { ..task, audience: :admins }) catch for_admins {
+    _ = propose(version, Task { ..task, audience: :admins }, is_probe: true) catch for_admins {
       fail if for_admins is :too_tangled { reason } else { for_admins }
     }
 
@@ -55,7 +55,7 @@ pub fn find_route(version: Version, task: Task) -> List<Action> {
   steps
 }
 
-fn propose(version: Version, task: Task) -> List<Action> {
+fn propose(version: Version, task: Task, is_probe: Bool = false) -> List<Action> {
   puzzle = moves.puzzle_for(version, task) else fail NoRoute.admins_only
   reachable = Reach(puzzle)
   for number, goal in task.goals {
@@ -67,11 +67,11 @@ fn propose(version: Version, task: Task) -> List<Action> {
 
   var answer = search.search(puzzle, reachable, :exact, exact_effort)
   if answer is :gave_up {
-    answer = search.search(puzzle, reachable, :greedy, greedy_effort)
+    answer = search.search(puzzle, reachable, :greedy, greedy_effort, is_probe)
   }
 
   match answer {
-    :found(steps) => ordering.in_task_order(version, task, steps)
+    :found(proposed) => ordering.in_task_order(version, task, proposed.steps)
     :impossible => fail NoRoute.no_order
     :gave_up => fail NoRoute.too_tangled
   }

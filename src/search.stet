@@ -31,22 +31,60 @@ pub type Strategy =
   | exact  // The fewest side effects, and then the fewest steps. It's slow if there are many goals.
   | greedy  // Always heads for the nearest setting that remains to be made.
 
-pub type Answer = found(List<Action>) | impossible | gave_up
+pub data Route {
+  steps: List<Action> = [],
+  changed: Set<Text> = Set(),  // The settings that they change, and the task doesn't list.
+}
+
+pub type Answer = found(Route) | impossible | gave_up
 
 // Effort is counted and not timed, so that every machine writes the same articles. One unit is a
 // comparison of two needs, and a tail costs more since it takes memory.
 const effort_per_tail = 200
 
-pub fn search(puzzle: Puzzle, reachable: Reach, strategy: Strategy, max_effort: Int) -> Answer {
-  // A greedy search picks a screen before it knows what getting there will change, so it first
-  // tries to do without side effects altogether.
-  if strategy is :greedy and puzzle.moves.any(move => move.is_side_effect) {
-    harmless = Puzzle { ..puzzle, moves: puzzle.moves.filter(move => not move.is_side_effect) }
-    answer = work_backward(harmless, Reach(harmless), strategy, max_effort)
-    if answer is :found(_) { return answer }
+// A probe only asks whether there's a route, so it spends no time on improving one.
+pub fn search(
+  puzzle: Puzzle,
+  reachable: Reach,
+  strategy: Strategy,
+  max_effort: Int,
+  is_probe: Bool = false,
+) -> Answer {
+  if strategy is :exact or puzzle.moves.all(move => move.side_effect is none) {
+    return work_backward(puzzle, reachable, strategy, max_effort)
   }
 
-  work_backward(puzzle, reachable, strategy, max_effort)
+  // A greedy search picks a screen before it knows what getting there will change. So it first
+  // tries to do without side effects altogether, and then without each of those that its route has.
+  harmless = search_changing_only([], puzzle, max_effort)
+  if harmless is :found(_) { return harmless }
+
+  match work_backward(puzzle, reachable, :greedy, max_effort) {
+    :found(route) if not is_probe => :found(without_needless_changes(route, puzzle, max_effort))
+    answer => answer
+  }
+}
+
+// Returns a route that needs each setting that it changes, unless the search for one that changes
+// only the rest gave up.
+fn without_needless_changes(take route: Route, puzzle: Puzzle, max_effort: Int) -> Route {
+  // Each new route changes only some of these settings, so what one needs, the later ones need too.
+  for setting in route.changed.keys() {
+    rest = route.changed.keys().filter(other => other != setting)
+
+    // The caller has already tried to change none.
+    if rest.is_empty() or not route.changed.has(setting) { continue }
+    if search_changing_only(rest, puzzle, max_effort) is :found(better) { route = better }
+  }
+
+  route
+}
+
+// A greedy search, for a route that changes no unlisted settings but these.
+fn search_changing_only(settings: [Text], puzzle: Puzzle, max_effort: Int) -> Answer {
+  allowed = puzzle.moves.filter(move => move.side_effect.map(name => settings.has(name)) else true)
+  limited = Puzzle { ..puzzle, moves: allowed }
+  work_backward(limited, Reach(limited), :greedy, max_effort)
 }
 
 fn work_backward(puzzle: Puzzle, reachable: Reach, strategy: Strategy, max_effort: Int) -> Answer {
@@ -62,7 +100,7 @@ fn work_backward(puzzle: Puzzle, reachable: Reach, strategy: Strategy, max_effor
   queue.push(Tail { need: finish }, is_better)
 
   while queue.pop(is_better) is some(tail) {
-    if is_met_at_start(puzzle, tail.need) { return :found(steps_of(puzzle, expanded, tail)) }
+    if is_met_at_start(puzzle, tail.need) { return :found(route_of(puzzle, expanded, tail)) }
     if seen.comparisons + tail_count * effort_per_tail > max_effort { return :gave_up }
     if not seen.add(tail.need) { continue }
 
@@ -79,7 +117,7 @@ fn work_backward(puzzle: Puzzle, reachable: Reach, strategy: Strategy, max_effor
       longer = Tail {
         need,
         work_left,
-        penalties: tail.penalties + if move.is_side_effect or is_repeat { 1 } else { 0 },
+        penalties: tail.penalties + if move.side_effect is not none or is_repeat { 1 } else { 0 },
         step_count: tail.step_count + 1,
         link: Link { move: index, rest: expanded.size },
       }
@@ -139,18 +177,22 @@ fn Seen.add(edit self, need: Need) -> Bool {
   true
 }
 
-fn steps_of(puzzle: Puzzle, expanded: [Tail], whole: Tail) -> List<Action> {
-  var steps = List<Action>(), holding = puzzle.assumed, next = whole.link
+fn route_of(puzzle: Puzzle, expanded: [Tail], whole: Tail) -> Route {
+  var route = Route {}, holding = puzzle.assumed, next = whole.link
   while next is some(link) {
     move = puzzle.moves[link.move]
     next = expanded[link.rest].link
 
     // A greedy search may choose a step before it knows that an earlier one does the same.
     is_news = move.achieves is some(fact) and not holding.has(fact)
-    if is_news or move.action.saves or move.action.opens is not none { steps.push(move.action) }
+    if is_news or move.action.saves or move.action.opens is not none {
+      route.steps.push(move.action)
+    }
+
+    if is_news and move.side_effect is some(setting) { route.changed.add(setting) }
     holding.remove_all(move.undoes)
     if move.achieves is some(fact) { holding.add(fact) }
   }
 
-  steps
+  route
 }

@@ -14,8 +14,8 @@ test "the greedy search finds a working route whenever there's one" (seed: u64) 
 
     puzzle = moves.puzzle_for(version, task) else continue
     answer = search(puzzle, Reach(puzzle), :greedy, 1_000_000_000)
-    if answer is :found(steps) {
-      expect app.walk(job, steps.map(step => wording.step(step)))?.idle_steps == 0
+    if answer is :found(route) {
+      expect app.walk(job, route.steps.map(step => wording.step(step)))?.idle_steps == 0
     } else {
       expect answer is :impossible and app.least_cost(job) is none
     }
@@ -35,16 +35,16 @@ test "the greedy search doesn't make a setting that an earlier step has made" {
     """)
 
   puzzle = moves.puzzle_for(version, task_of("trace on, tips off")) else panic("it's for staff")
-  :found(steps) = search(puzzle, Reach(puzzle), :greedy, 1_000_000) else panic("no route")
-  expect steps.map(step => step.label) == ["Terms", "Finish", "Next", "Labs", "Trace"]
+  :found(route) = search(puzzle, Reach(puzzle), :greedy, 1_000_000) else panic("no route")
+  expect route.steps.map(step => step.label) == ["Terms", "Finish", "Next", "Labs", "Trace"]
 }
 
 // The words of the route that a search finds, if it finds one.
 fn route_by(strategy: Strategy, app: App, job: Job) -> List<Text>? {
   (version, task) = samples.parsed(app, job)
   puzzle = try moves.puzzle_for(version, task)
-  :found(steps) = search(puzzle, Reach(puzzle), strategy, 1_000_000_000) else return none
-  steps.map(step => wording.step(step))
+  :found(route) = search(puzzle, Reach(puzzle), strategy, 1_000_000_000) else return none
+  route.steps.map(step => wording.step(step))
 }
 
 fn cost_by(strategy: Strategy, app: App, job: Job) -> Cost? {
@@ -138,7 +138,7 @@ test "in small tangled maps, greedy routes are seldom worse than the best" {
 
   found = shortfall(costs)
   expect found.percent_in_all <= 103 and found.percent_at_worst <= 234
-  expect found.avoidable_changes <= 9
+  expect found.avoidable_changes <= 4
 }
 
 // Thirty switches that a master switch reveals, and two that hide each other.
@@ -159,11 +159,48 @@ fn checklist(more_goals: Str) -> Puzzle {
 test "a long checklist is too much for the exact search, but easy for the greedy one" {
   puzzle = checklist("")
   expect search(puzzle, Reach(puzzle), :exact, 1_000_000) is :gave_up
-  :found(steps) = search(puzzle, Reach(puzzle), :greedy, 1_000_000) else panic("no route")
-  expect steps.map(step => step.label) == ["Master"] + List.filled_by(30, n => "S{n}")
+  :found(route) = search(puzzle, Reach(puzzle), :greedy, 1_000_000) else panic("no route")
+  expect route.steps.map(step => step.label) == ["Master"] + List.filled_by(30, n => "S{n}")
 }
 
 test "the greedy search soon sees that a long checklist has a conflict" {
   puzzle = checklist(", a on, b on")
   expect search(puzzle, Reach(puzzle), :greedy, 1_000_000) is :impossible
+}
+
+test "a change stays if the search for a way round it gives up, and later ones still go" {
+  // Without Unlock, the way in takes millions of steps: each ring shows only while the one before
+  // it is on, and all earlier ones are off.
+  var screens = "screen \"Rings\"\nswitch \"R0\" sets r0\n", goals = "macros on, scripts on"
+  for n in 1..24 {
+    earlier = List.filled_by(n - 1, at => " and r{at} is off").join("")
+    screens.add("switch \"R{n}\" sets r{n} when r{n - 1} is on{earlier}\n")
+  }
+
+  for n in 0..24 {
+    screens.add("assume r{n} is off\n")
+    goals.add(", r{n} off")
+  }
+
+  screens.add("""
+    button "Unlock" sets lock to off opens "Setup"
+    button "Solved" sets r23 to off opens "Setup" when r23 is on
+    screen "Setup"
+      button "Options" opens "Options"
+      button "Unprotect" sets protection to off opens "Unprotected"
+    screen "Options"
+      switch "Macros" sets macros
+      switch "Scripts" sets scripts
+    screen "Unprotected"
+      switch "Allow macros" sets macros
+      switch "Allow scripts" sets scripts
+    """)
+
+  puzzle = moves.puzzle_for(version_of(screens), task_of(goals)) else panic("it's for staff")
+  :found(first) = work_backward(puzzle, Reach(puzzle), :greedy, 1_000_000) else panic("no route")
+  expect first.changed.keys() == ["lock", "protection"]
+  expect search_changing_only(["protection"], puzzle, 1_000_000) is :gave_up
+
+  :found(route) = search(puzzle, Reach(puzzle), :greedy, 1_000_000) else panic("no route")
+  expect route.steps.map(step => step.label) == ["Unlock", "Options", "Macros", "Scripts"]
 }

@@ -137,11 +137,14 @@ pub fn with_costly_twins(edit rng: Rng, app: App) -> App {
 }
 
 // Gives each screen a twin with the same controls, and has most of the buttons that open a screen
-// change one of three new settings. Some of those may be unavoidable, and others a matter of choice.
+// change one of three new settings. Some of those may be unavoidable, and others a matter of
+// choice.
 pub fn with_tolls(edit rng: Rng, app: App) -> App {
   var tolled = App { ..app, pages: app.pages + app.pages }
   for _ in 0..3 { tolled.values.push([:on, :off]) }
-  if rng.below(2) == 0 { tolled.assumed.push(Position { setting: app.values.size, value: :on }) }
+  if rng.below(2) == 0 {
+    tolled.assumed.push(Position { setting: app.values.size, value: :on })
+  }
 
   for at in app.pages.size..tolled.pages.size {
     tolled.pages[at].name = "P{at}"
