@@ -407,3 +407,17 @@ test "a long task that has to change one other setting changes no second one" wi
     expect show_with([map], task) == CommandResult { stdout, stderr }
   })
 }
+
+test "an intro that could hide the steps is refused, and nothing is written" with scenarios {
+  with_tool(() => {
+    (intros, line) =
+      each((`intro "<!-- check this"`, 2), ("intro \"Run this first:\"\nintro \"```\"", 3))
+    write_file("in/more.tasks", "task loud \"Be loud\"\n{intros}\nleave sounds on")
+    refused = refusal(
+      "more.tasks:{line}: an intro can't hold `<` (write `&lt;`), or three backticks or tildes in a row"
+    )
+
+    expect run_command("show in loud") == refused and run_command("write in out") == refused
+    expect read_file("out/quiet.md") is none
+  })
+}
