@@ -157,3 +157,71 @@ test "near copies give shared steps before, between and after branches, and ever
     expect articles.count(text => text.contains(layout)) >= 10
   }
 }
+
+// By CommonMark's rules, only a code fence and raw HTML can outlast the blank line that ends a
+// paragraph. This looks for whatever could begin either.
+fn can_swallow_later_lines(line: Str) -> Bool {
+  text = line.trim_start()
+  if text.starts_with("```") or text.starts_with("~~~") { return true }
+
+  var is_escaped = false, is_after_bracket = false
+  for byte in text.bytes {
+    if is_after_bracket and (byte.is_letter() or byte is '!' | '?' | '/') { return true }
+    is_after_bracket = byte == '<' and not is_escaped
+    is_escaped = byte == '\\' and not is_escaped
+  }
+
+  false
+}
+
+// The last two are a zero-width space and a Greek accent, which are read as nothing and a backtick.
+const markup: List<Text> = [
+  "<",
+  "!--",
+  "?",
+  "pre",
+  "details>",
+  "`",
+  "``",
+  "~",
+  "~~",
+  "\\",
+  " ",
+  "\u{200b}",
+  "\u{1fef}",
+]
+
+test "whatever is written between quotes, it's refused or it leaves the steps on show" (seed: u64) {
+  var rng = random.new(seed)
+  for _ in 0..200 {
+    var quoted: List<Text> = ["V", "Home", "Theme", "Dark", "Title", "First", "Second"]
+    text = List.filled_by(rng.between(1, 5), _ => markup[rng.below(markup.size)]).join("")
+    quoted[rng.below(quoted.size)] = text
+    [version, screen, label, option, title, first, second] = quoted else panic("there are seven")
+
+    map = """
+      version "{version}"
+      screen "{screen}"
+        list "{label}" sets theme
+          option "{option}" means dark
+      """
+
+    task = """
+      task night "{title}"
+        intro "{first}"
+        intro "{second}"
+        leave theme dark
+      """
+
+    sources = load([
+      SourceFile { name: "a.map", kind: :map, text: map },
+      SourceFile { name: "a.tasks", kind: :tasks, text: task },
+    ]) catch _ {
+      continue
+    }
+
+    lines = sources.draft(sources.tasks[0]).markdown.lines()
+    expect lines.filter(line => can_swallow_later_lines(line)) == []
+    expect lines.any(line => line.starts_with("1. In the "))
+  }
+}
