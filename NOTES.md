@@ -1,9 +1,7 @@
 # Notes
 
 ## Open questions
-- **Should an intro be checked?** It's the author's own Markdown, and isn't. An unclosed `<!--`
-  hides all the steps, and three backticks turn them into code. The alternative is to allow only
-  plain text.
+None.
 
 ## Rules that must always hold
 1. Every step names a control that I can see at that point, in my version.
@@ -40,7 +38,7 @@
   that nothing in the map sets or assumes, or if a switch's setting has a third value.
 - Inside quotes, runs of blanks of any kind become one space, soft hyphens and zero-width spaces are
   dropped, and an accent is the same however it's encoded. Control characters, including marks that
-  change the direction of text, are refused.
+  change the direction of text, are refused. An intro is checked after this tidying.
 - `write` never removes a file. It notes each .md file in the output folder that belongs to no task.
 - Each article is saved whole, after it's listed. If either fails, the run stops, and later articles
   stay as they were. So the last one listed by a failed run may not be saved until the next.

@@ -92,6 +92,10 @@ with no warning.
       leave audit on
       skip "Postbox 2024"                                      # give no steps, and don't complain
 
+An intro is copied into the article, so it may have links, bold text and short code. It can't hold a
+`<`, three backticks in a row or three tildes in a row, since those could hide the steps. Write
+`&lt;` for a less-than sign.
+
 If a route has to change some other setting to reveal a control, you get a note. To have it put
 back, add a `leave` line for it, and an `assume` line to any version that lacks that setting.
 
@@ -131,8 +135,8 @@ only their version's name.
   this is the map's first screen, and that the sentences get into the article, is only tested.
 
 These proofs leave out the title, the intro and the line for administrators. An intro is your own
-Markdown, so it could contradict or hide the steps. They use our own account of Markdown's lists and
-bold text, which no test compares with a real renderer.
+Markdown, so it could contradict the steps. They use our own account of Markdown's lists and bold
+text, which no test compares with a real renderer.
 
 **Also proved.**
 - You get a note for every other setting that an article's steps leave changed, and a reason for
@@ -167,5 +171,6 @@ these have reached 1.38 times the best, and a task that puts back 30 other setti
 Changes are counted in steps there, and against the best route, which may change different settings.
 
 **Only tested, in other ways.** That a faulty map is refused, such as one in which two controls on a
-screen would get the same words. That versions which agree are merged. The exit codes, and that a
-crash leaves each article whole.
+screen would get the same words, or a dialog that nothing saves. That no intro, title or label can
+begin HTML or a code fence. That versions which agree are merged. The exit codes, and that a crash
+leaves each article whole.

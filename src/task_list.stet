@@ -53,7 +53,7 @@ fn Task.read_detail(edit self, edit line: Line, version_names: [Text]) {
     if @lists(setting) { fail line.mistake("this task already lists `{setting}`") }
     @goals.push(Fact { setting, value: line.name("a value") })
   } else if line.accept("intro") {
-    @intro.push(line.quoted("a paragraph"))
+    @intro.push(read_paragraph(edit line))
   } else if line.accept("skip") {
     name = line.quoted("a version's name")
     if not version_names.has(name) { fail line.mistake("there's no version \"{name}\"") }
@@ -63,6 +63,18 @@ fn Task.read_detail(edit self, edit line: Line, version_names: [Text]) {
   }
 
   line.end()
+}
+
+// HTML or a code fence could run on past the paragraph's end, and swallow the steps.
+fn read_paragraph(edit line: Line) -> Text {
+  text = line.quoted("a paragraph")
+  if text.has('<') or text.contains("```") or text.contains("~~~") {
+    fail line.mistake(
+      "an intro can't hold `<` (write `&lt;`), or three backticks or tildes in a row"
+    )
+  }
+
+  text
 }
 
 pub fn Task.lists(self, setting: Str) -> Bool { @goals.any(goal => goal.setting == setting) }

@@ -50,3 +50,15 @@ test mistake_in {
   "task t \"T\"\nset a on"                 => "2: expected task, leave, intro or skip, but found `set`"
   "task t \"T\"\nleave a on\ntask t \"U\"" => "3: there's already a task `t`"
 }
+
+fn task_with(intro: Str) -> Text { "task t \"Use <b> ~~~\"\nintro \"{intro}\"\nleave a on" }
+
+test "an intro is refused for a `<` or a fence, wherever it is and however it's spelled" {
+  intro = each("1 < 2", `\<`, "`<`", "Run ```this```", "a ~~~~", "`\u{200b}``", "``\u{1fef}")
+  expect parse(task_with(intro)) fails source.Mistake { line: 2, .. }
+}
+
+test "any other Markdown in an intro is kept as it is" {
+  intro = each("[A](a.md) **b** `c` &lt; 2 > 1", "``a ` b`` ~~old~~", "`` ` ~~ ~", "`~`~`~")
+  expect parse(task_with(intro))[0].intro == [intro]
+}
