@@ -18,10 +18,24 @@ def screen_parents(version):
     return parents
 
 
+def saved_together(version):
+    """For each screen that needs saving, the screen whose Save does it.
+
+    In odd versions, a screen with Save makes a dialog with its children that have none.
+    """
+    savers = {n: n for n in range(SCREENS) if n % 5 == 4}
+    if version % 2 == 0:
+        return savers
+    return {n: parent for n, parent in screen_parents(version).items() if parent in savers} | savers
+
+
 def controls_of(version):
     """For each screen, a map from a step's words to (condition, change, screen opened)."""
     screens = [{} for _ in range(SCREENS)]
     lines = [[f'screen "S{n}"'] for n in range(SCREENS)]
+    if version % 2 == 1:
+        for n, saver in saved_together(version).items():
+            lines[n][0] += f' in "D{saver}"'
     for n, parent in screen_parents(version).items():
         gate = f"s{parent}-0" if n % 7 == 0 else None
         screens[parent][f"Click **Open {n}**."] = (gate, None, n)
@@ -54,7 +68,7 @@ def steps_for(version, article):
             yield step[2]
 
 
-def follow(screens, steps, goals):
+def follow(screens, savers, steps, goals):
     at, settings, is_unsaved = 0, {}, False
     for step in steps:
         gate, change, opened = screens[at][step]
@@ -62,10 +76,10 @@ def follow(screens, steps, goals):
         if change:
             assert settings.get(change[0]) != change[1], f"needless step: {step}"
             settings[change[0]] = change[1]
-            is_unsaved = "Click **Save**." in screens[at]
+            is_unsaved = at in savers
         if step == "Click **Save**.":
             is_unsaved = False
-        assert opened == at or not is_unsaved, step
+        assert not is_unsaved or savers.get(opened) == savers[at], step
         at = opened
     assert not is_unsaved and goals.items() <= settings.items()
 
@@ -95,4 +109,4 @@ for number, goals in enumerate(tasks):
     with open(f"out/t{number}.md") as file:
         article = file.read()
     for version, (screens, _) in enumerate(apps):
-        follow(screens, steps_for(version, article), goals)
+        follow(screens, saved_together(version), steps_for(version, article), goals)
