@@ -59,7 +59,8 @@ a quote inside one. Settings, values and task ids are names that you make up, fr
 - A `button`, `menu` or `tab` may have `sets`, `saves` and `opens`, in that order. Routes use only
   what's in the map, so include Back and Close buttons.
 - Any control or option may end with `when a is on and b is dark`. It's visible only then.
-- On a screen with a control that `saves`, a route saves its changes before it leaves or ends.
+- On a screen with a control that `saves`, a route saves its changes before it leaves or ends. In
+  a dialog it may wait longer, as below.
 - Describe an open menu, a tab or a panel that closes by itself as a screen of its own.
 
 Use `in` wherever one screen's button saves another's changes, as in a wizard, or tabs that share
@@ -100,9 +101,9 @@ If a route has to change some other setting to reveal a control, you get a note.
 back, add a `leave` line for it, and an `assume` line to any version that lacks that setting.
 
 A route has the fewest changes to other settings, and then the fewest steps. A task with more than
-about a dozen settings is too long for that, and gets a greedy search. Its route may be longer than
-the best, but it needs each other setting that it changes: no route does the task while changing
-only the rest of them, or fewer.
+about a dozen settings, or fewer on a map with hundreds of screens, is too long for that, and gets a
+greedy search. Its route may be longer than the best, but it needs each other setting that it
+changes: no route does the task while changing only the rest of them, or fewer.
 
 **The limit.** That takes one more search for each such setting. A search gives up after 1,000
 million units of work, which takes a few seconds and covers about 5 million partial routes at most.
