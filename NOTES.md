@@ -14,6 +14,10 @@ None.
    and its author is told why.
 6. A long task changes no setting of mine that it could do without, within the limit that README.md
    gives. That comes before the number of steps.
+7. What an article tells me to type is the task's text, character for character, and that text can't
+   hide or alter any other part of the article.
+8. I'm never told to type in a box that neither the task nor the map gives words for, or to empty
+   one that the task doesn't list. A box that it lists gets only what it says.
 
 ## Other rules
 - A route relies on no setting that it hasn't made itself, unless the version's map assumes it.
@@ -33,12 +37,20 @@ None.
   one, versions share a passage only if they agree on all of it.
 - One shared step between two branches is repeated inside a single branch instead.
 - If a version's `assume` lines already meet a task, the article says that there's nothing to do.
+  They never meet a line that gives something to type.
+- `leave SETTING filled`, without quotes, lists a box but gives nothing to type. So an `assume` line
+  can meet it, and otherwise the version has no steps, even if the box has `asks`.
+- If an unlisted box stops a route, the author hears of that box, even if an administrator could go
+  round it. Where there are several, the one that's named is one that the route can't do without.
 - Only the first mistake in the files is reported, with its file and line.
 - A map is refused if two controls on a screen would get the same words, if a `when` tests a value
   that nothing in the map sets or assumes, or if a switch's setting has a third value.
+- Several boxes may share a setting, but two on one screen can't share a label. A list that sets a
+  box's setting is reported at its `list` line.
 - Inside quotes, runs of blanks of any kind become one space, soft hyphens and zero-width spaces are
   dropped, and an accent is the same however it's encoded. Control characters, including marks that
-  change the direction of text, are refused. An intro is checked after this tidying.
+  change the direction of text, are refused. An intro is checked after this tidying. Exact text is
+  refused if this would change it, or if it's `""`.
 - `write` never removes a file. It notes each .md file in the output folder that belongs to no task.
 - Each article is saved whole, after it's listed. If either fails, the run stops, and later articles
   stay as they were. So the last one listed by a failed run may not be saved until the next.
