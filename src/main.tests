@@ -421,3 +421,52 @@ test "an intro that could hide the steps is refused, and nothing is written" wit
     expect read_file("out/quiet.md") is none
   })
 }
+
+test "a box is emptied, unless a list or an assumption gives that value" with scenarios {
+  with_tool(() => {
+    with_box = """
+      version "Web 1"
+      screen "Home"
+        box "Proxy" sets proxy
+        checkbox "Detect settings" sets detect when proxy is empty
+      """
+
+    with_list = """
+      version "Web 2"
+      screen "Home"
+        list "Proxy" sets proxy
+          option "None" means empty
+          option "Office" means office
+        checkbox "Detect settings" sets detect when proxy is empty
+      """
+
+    assumed = """
+      version "Web 3"
+      assume proxy is empty
+      assume detect is on
+      screen "Home"
+        box "Proxy" sets proxy
+      """
+
+    task = "task direct \"Stop using a proxy\"\nleave detect on\nleave proxy empty"
+    stdout = """
+      # Stop using a proxy
+
+      These steps are for **Web 1** and **Web 2**.
+
+      In **Web 3**, this is already so, and there's nothing to do.
+
+      Start on the **Home** screen. If a switch, checkbox or list is already as a step says, leave it and go on.
+
+      1. Follow the steps for your version.
+         - In **Web 1**:
+           1. Delete any text in the **Proxy** box.
+         - In **Web 2**:
+           1. In the **Proxy** list, choose **None**.
+      2. Select the **Detect settings** checkbox.
+
+      """
+
+    expect show_with([with_box, with_list, assumed], task) == CommandResult { stdout }
+  })
+}

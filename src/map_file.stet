@@ -1,5 +1,5 @@
 // Reads a .map file, which describes the screens of one version. README.md gives the format.
-import ./screens { Action, Fact, Gesture, Screen, Version }
+import ./screens { Action, Fact, Gesture, Screen, TextBox, Version, empty, filled }
 import ./source { Line, Mistake }
 import ./wording
 
@@ -17,6 +17,7 @@ type Parser {
   tested: List<(Int, Fact)> = [],
   switched: List<(Int, Text)> = [],
   dialogs: List<(Int, Text)> = [],
+  unfit_for_box: List<(Int, Text)> = [],  // Settings that are used as no box's setting may be.
 }
 
 pub fn parse(text: Str) -> Version {
@@ -34,6 +35,7 @@ pub fn parse(text: Str) -> Version {
   }
 
   parser.end_list()
+  parser.check_boxes()
   parser.check_references()
   parser.check_dialogs()
   start = parser.screens.keys().first() else fail header.mistake("this version has no screens")
@@ -60,8 +62,10 @@ fn Parser.read_line(edit self, edit line: Line) {
     @read_switch(edit line, :tick, :untick)
   } else if line.accept("list") {
     @read_list(edit line)
+  } else if line.accept("box") {
+    @read_box(edit line)
   } else {
-    fail line.expected("screen, assume, button, menu, tab, switch, checkbox, list or option")
+    fail line.expected("screen, assume, button, menu, tab, switch, checkbox, list, option or box")
   }
 }
 
@@ -85,7 +89,7 @@ fn Parser.read_screen(edit self, edit line: Line) {
 
 // assume SETTING is VALUE
 fn Parser.read_assumption(edit self, edit line: Line) {
-  fact = read_fact(edit line, "is")
+  fact = @read_state(edit line)
   if @assumed.has(fact.setting) { fail line.mistake("`{fact.setting}` is already assumed") }
   @assumed[fact.setting] = fact.value
 }
@@ -93,7 +97,12 @@ fn Parser.read_assumption(edit self, edit line: Line) {
 // button "LABEL" [sets SETTING to VALUE] [saves] [opens "SCREEN"] [when …]
 fn Parser.read_button(edit self, edit line: Line, gesture: Gesture) {
   var action = Action { label: line.quoted("the control's label"), gesture }
-  if line.accept("sets") { action.sets = read_fact(edit line, "to") }
+  if line.accept("sets") {
+    change = read_fact(edit line, "to")
+    @unfit_for_box.push((line.number, change.setting))
+    action.sets = change
+  }
+
   action.saves = line.accept("saves")
   if line.accept("opens") {
     target = line.quoted("a screen's name")
@@ -119,6 +128,7 @@ fn Parser.read_switch(edit self, edit line: Line, on_gesture: Gesture, off_gestu
   }
 
   @switched.push((line.number, setting))
+  @unfit_for_box.push((line.number, setting))
   conditions = @read_conditions(edit line)
   @add(line, Action { label, gesture: on_gesture, conditions, sets: on })
   @add(line, Action { label, gesture: off_gesture, conditions, sets: off })
@@ -129,6 +139,7 @@ fn Parser.read_list(edit self, edit line: Line) {
   label = line.quoted("the control's label")
   line.keyword("sets")
   setting = line.name("a setting")
+  @unfit_for_box.push((line.number, setting))
   conditions = @read_conditions(edit line)
   @choice = Choice { line: line.number, label, setting, conditions, has_options: false }
 }
@@ -151,16 +162,35 @@ fn Parser.end_list(edit self) {
   }
 }
 
+// box "LABEL" sets SETTING [when …]
+fn Parser.read_box(edit self, edit line: Line) {
+  label = line.quoted("the control's label")
+  line.keyword("sets")
+  setting = line.name("a setting")
+  box = TextBox { label, setting, conditions: @read_conditions(edit line) }
+  @screen_for(line, box.emptying()).boxes.push(box)
+}
+
 // [when SETTING is VALUE [and SETTING is VALUE]…]
 fn Parser.read_conditions(edit self, edit line: Line) -> List<Fact> {
   var conditions = List<Fact>()
   while line.accept(if conditions.is_empty() { "when" } else { "and" }) {
-    condition = read_fact(edit line, "is")
+    condition = @read_state(edit line)
     @tested.push((line.number, condition))
     conditions.push(condition)
   }
 
   conditions
+}
+
+// SETTING is VALUE
+fn Parser.read_state(edit self, edit line: Line) -> Fact {
+  fact = read_fact(edit line, "is")
+  if fact.value != filled and fact.value != empty {
+    @unfit_for_box.push((line.number, fact.setting))
+  }
+
+  fact
 }
 
 fn read_fact(edit line: Line, joiner: Str) -> Fact {
@@ -170,14 +200,32 @@ fn read_fact(edit line: Line, joiner: Str) -> Fact {
 }
 
 fn Parser.add(edit self, line: Line, action: Action) {
+  edit screen = @screen_for(line, action)
+  if action.saves { screen.can_save = true }
+  screen.actions.push(action)
+}
+
+// The screen that a new control goes on, once its step's words are known to be its own.
+fn Parser.screen_for(edit self, line: Line, action: Action) -> edit Screen fails Mistake {
   name = @screen_name else fail line.mistake("a control has to follow a `screen` line")
   if not @wordings.add(wording.step(action)) {
     fail line.mistake("a reader couldn't tell this from the other \"{action.label}\" on the screen")
   }
 
-  edit screen = @screens.get(name) else panic("read_screen added the screen")
-  if action.saves { screen.can_save = true }
-  screen.actions.push(action)
+  @screens.get(name) else panic("read_screen added the screen")
+}
+
+fn Parser.check_boxes(self) {
+  var settings = Set<Text>()
+  for _, screen in @screens { settings.extend(screen.boxes.map(box => box.setting)) }
+  for (line, setting) in @unfit_for_box {
+    if settings.has(setting) {
+      fail Mistake {
+        line,
+        message: "`{setting}` has a box, so only a box can set it, and it's `filled` or `empty`",
+      }
+    }
+  }
 }
 
 fn Parser.check_references(self) {
@@ -190,6 +238,9 @@ fn Parser.check_references(self) {
   var possible = Set.of(@assumed.map((setting, value) => Fact { setting, value }))
   for _, screen in @screens {
     possible.extend(screen.actions.filter_map(action => action.sets))
+    for box in screen.boxes {
+      possible.extend([filled, empty].map(value => Fact { setting: box.setting, value }))
+    }
   }
 
   for (line, fact) in @tested {

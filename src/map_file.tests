@@ -103,3 +103,41 @@ test "a dialog needs a control that saves, on any one of its own screens" {
   expect mistake_on_screen("{dialog}\n{elsewhere}\n{ok}")
     == "3: no control in the dialog \"D\" `saves`"
 }
+
+test "a box's setting is filled or empty, and several boxes may share it" {
+  map = """
+    version "1"
+    assume name is empty
+    screen "A"
+      button "Next" when name is filled
+      box "Name" sets name
+      box "Nickname" sets name when name is empty
+    """
+
+  expect screen_of(parse(map), "A").boxes == [
+    TextBox { label: "Name", setting: "name" },
+    TextBox { label: "Nickname", setting: "name", conditions: [fact("name", "empty")] },
+  ]
+}
+
+test "any other use of a box's setting is refused at its own line, before or after the box" {
+  misuse = each(
+    "assume s is on",
+    `button "B" when s is on`,
+    `box "B" sets t when s is filled and s is on`,
+    `button "B" sets s to empty`,
+    `tab "B" sets s to filled`,
+    `switch "B" sets s to filled otherwise empty`,
+    `checkbox "B" sets s`,
+    "list \"B\" sets s\noption \"None\" means empty",
+  )
+
+  message = "`s` has a box, so only a box can set it, and it's `filled` or `empty`"
+  expect mistake_on_screen("{misuse}\nscreen \"C\"\nbox \"S\" sets s") == "3: {message}"
+  expect mistake_on_screen("box \"S\" sets s\n{misuse}") == "4: {message}"
+}
+
+test "two boxes on a screen need different labels" {
+  expect mistake_on_screen("box \"B\" sets s\nbutton \"B\"\nbox \"B\" sets t")
+    == `5: a reader couldn't tell this from the other "B" on the screen`
+}

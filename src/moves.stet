@@ -65,25 +65,25 @@ pub fn puzzle_for(version: Version, task: Task) -> Puzzle? {
   for name, screen in version.screens {
     if not route.may_enter(task, screen) { continue }
     screen_numbers.put(name, screen_numbers.size)
-    for action in screen.actions {
+    each_action(task, screen, action => {
       numbering.add(action.conditions)
       if incidental_change(task, action) is some(change) { numbering.add([change]) }
-    }
+    })
   }
 
   start = try screen_numbers.get(version.start)
   var ranked = List<(Rank, Move)>()
   for name, screen in version.screens {
     from = screen_numbers.get(name) else continue
-    for action in screen.actions {
-      to = screen_numbers.get(action.opens else name) else continue
-      move = numbering.move_for(version, task, screen, action, from, to) else continue
+    each_action(task, screen, action => {
+      to = screen_numbers.get(action.opens else name) else return
+      move = numbering.move_for(version, task, screen, action, from, to) else return
       rank = rank_of(task, name, action)
       ranked.push((rank, move))
       if incidental_change(task, action) is some(change) {
         ranked.push((rank, numbering.when_already_so(move, change)))
       }
-    }
+    })
   }
 
   ranked.sort_with((a, b) => a.0 < b.0)
@@ -93,6 +93,13 @@ pub fn puzzle_for(version: Version, task: Task) -> Puzzle? {
     start,
     assumed: numbering.set_of(version.assumed.map((setting, value) => Fact { setting, value })),
     goals: numbering.set_of(task.goals),
+  }
+}
+
+fn each_action(task: Task, screen: Screen, visit: fn(Action)) {
+  for action in screen.actions { visit(action) }
+  for box in screen.boxes {
+    if task.step_for(box) is some(action) { visit(action) }
   }
 }
 

@@ -3,7 +3,7 @@ import ./moves
 import ./ordering
 import ./reach { Reach }
 import ./route { Settings }
-import ./screens { Action, Fact, Version }
+import ./screens { Action, Fact, Version, empty }
 import ./search
 import ./task_list { Task }
 
@@ -25,7 +25,9 @@ pub fn NoRoute.reason(self) -> Text {
 
 spec fn lacks_control(version: Version, goal: Fact) -> Bool {
   every _, screen in version.screens {
-    every action in screen.actions { action.sets != goal }
+    (every action in screen.actions { action.sets != goal }) and every box in screen.boxes {
+      box.setting != goal.setting or (goal.value != "filled" and goal.value != "empty")
+    }
   }
 }
 
@@ -59,10 +61,7 @@ fn propose(version: Version, task: Task, is_probe: Bool = false) -> List<Action>
   puzzle = moves.puzzle_for(version, task) else fail NoRoute.admins_only
   reachable = Reach(puzzle)
   for number, goal in task.goals {
-    if reachable.has_fact(number) { continue }
-    has_control =
-      version.screens.any((_, screen) => screen.actions.any(action => action.sets == goal))
-    fail if has_control { NoRoute.out_of_reach(goal) } else { NoRoute.no_control(goal) }
+    if not reachable.has_fact(number) { fail why_unmet(version, goal) }
   }
 
   var answer = search.search(puzzle, reachable, :exact, exact_effort)
@@ -75,6 +74,12 @@ fn propose(version: Version, task: Task, is_probe: Bool = false) -> List<Action>
     :impossible => fail NoRoute.no_order
     :gave_up => fail NoRoute.too_tangled
   }
+}
+
+fn why_unmet(version: Version, goal: Fact) -> NoRoute {
+  has_control = (goal.value == empty and version.has_box_for(goal.setting))
+    or version.screens.any((_, screen) => screen.actions.any(action => action.sets == goal))
+  if has_control { :out_of_reach(goal) } else { :no_control(goal) }
 }
 
 // Whether the steps leave this reader with a new value for a setting that the task doesn't list.

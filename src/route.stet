@@ -2,7 +2,7 @@
 //
 // The spec functions follow a real reader, whose settings start as `before`. The check knows only
 // what the map assumes, and is proved right for every reader who fits those assumptions.
-import ./screens { Action, Fact, Screen, Version }
+import ./screens { Action, Fact, Screen, TextBox, Version }
 import ./task_list { Task }
 
 // The value of every setting, for one reader.
@@ -40,10 +40,24 @@ spec fn is_unsaved_after(version: Version, steps: [Action]) -> Bool {
     and (is_unsaved_after(version, earlier) or (needs_saving and last.sets is not none))
 }
 
+// The step is on this box, and does nothing but fill it or empty it.
+spec fn is_on_box(step: Action, box: TextBox) -> Bool {
+  step.label == box.label
+    and step.conditions == box.conditions
+    and step.opens is none
+    and not step.saves
+    and step.sets is some(change)
+    and change.setting == box.setting
+    and match step.gesture {
+      :delete_text => change.value == "empty"
+      else => false
+    }
+}
+
 // The step's control is on the screen that the earlier steps lead to, and is showing.
 spec fn is_visible(version: Version, before: Settings, earlier: [Action], step: Action) -> Bool {
   version.screens.get(screen_after(version, earlier)) is some(screen)
-    and screen.actions.has(step)
+    and (screen.actions.has(step) or any box in screen.boxes { is_on_box(step, box) })
     and every fact in step.conditions { holds_after(before, earlier, fact) }
 }
 
@@ -141,7 +155,7 @@ pub fn is_valid(version: Version, task: Task, steps: [Action]) -> Bool {
     }
 
     screen = version.screens.get(at) else return false
-    if not may_enter(task, screen) or not screen.actions.has(step) { return false }
+    if not may_enter(task, screen) or not offers(task, screen, step) { return false }
     if not all_hold(certain, step.conditions) { return false }
 
     if step.sets is some(change) {
@@ -160,6 +174,14 @@ pub fn is_valid(version: Version, task: Task, steps: [Action]) -> Bool {
 
 pub fn may_enter(task: Task, screen: Screen) -> Bool {
   task.audience is :admins or not screen.is_for_admins
+}
+
+fn offers(task: Task, screen: Screen, step: Action) -> Bool {
+  if step.is_in_box() {
+    screen.boxes.any(box => task.step_for(box) == step)
+  } else {
+    screen.actions.has(step)
+  }
 }
 
 fn all_hold(certain: Settings, facts: [Fact]) -> Bool {

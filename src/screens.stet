@@ -12,6 +12,7 @@ pub type Gesture =
   | tick
   | untick
   | choose(option: Text)
+  | delete_text
 
 // One thing that a reader can do to a control. A button has one action, a switch has two, and a
 // list has one for each option.
@@ -24,11 +25,26 @@ pub data Action {
   opens: Text? = none,  // The name of the screen that it leads to.
 }
 
+// The only values of a box's setting.
+pub const filled = "filled"
+pub const empty = "empty"
+
+// A box has no actions of its own, since what may be done to it depends on the task.
+pub data TextBox { label: Text, setting: Text, conditions: List<Fact> = [] }
+
+pub fn TextBox.emptying(self) -> Action {
+  sets = Fact { setting: @setting, value: empty }
+  Action { label: @label, gesture: :delete_text, conditions: @conditions, sets }
+}
+
+pub fn Action.is_in_box(self) -> Bool { @gesture is :delete_text }
+
 pub data Screen {
   is_for_admins: Bool = false,
   dialog: Text? = none,    // The screens that give the same name here are saved together.
   can_save: Bool = false,  // One of its own actions saves.
   actions: List<Action> = [],
+  boxes: List<TextBox> = [],
 }
 
 // Whether a change here lasts only once an action has saved it.
@@ -39,6 +55,10 @@ pub data Version {
   start: Text,  // The name of the screen that readers start on.
   screens: Map<Text, Screen>,
   assumed: Map<Text, Text>,  // The settings whose starting value is the same for every reader.
+}
+
+pub fn Version.has_box_for(self, setting: Str) -> Bool {
+  @screens.any((_, screen) => screen.boxes.any(box => box.setting == setting))
 }
 
 // Whether unsaved changes outlast this action on this screen. They do unless it opens a screen, and

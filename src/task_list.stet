@@ -1,5 +1,5 @@
 // A task, and the .tasks files that list them. README.md gives the format.
-import ./screens { Fact }
+import ./screens { Action, Fact, TextBox, empty }
 import ./source { Line }
 
 pub type Audience = staff | admins
@@ -78,3 +78,8 @@ fn read_paragraph(edit line: Line) -> Text {
 }
 
 pub fn Task.lists(self, setting: Str) -> Bool { @goals.any(goal => goal.setting == setting) }
+
+// The one thing that a route may do to a box, if there is one.
+pub fn Task.step_for(self, box: TextBox) -> Action? {
+  if @goals.has(Fact { setting: box.setting, value: empty }) { box.emptying() } else { none }
+}

@@ -22,6 +22,7 @@ pub fn step(action: Action) -> Text {
     :turn_off => sentence("Turn off ", label, ".")
     :tick => sentence("Select the ", label, " checkbox.")
     :untick => sentence("Clear the ", label, " checkbox.")
+    :delete_text => sentence("Delete any text in the ", label, " box.")
     :choose(option) => {
       list = sentence("In the ", label, " list, ")
       choice = sentence("choose ", bold(option), ".")
