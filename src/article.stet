@@ -148,7 +148,12 @@ fn how_to_start(plans: [Plan]) -> Text {
   }
 
   // A button that makes a setting may also save or open a screen, so it's never left out.
-  "{text}If a switch, checkbox or list is already as a step says, leave it and go on."
+  text.add("If a switch, checkbox or list is already as a step says, leave it and go on.")
+  if plans.any(plan => plan.steps is some(steps) and steps.any(step => step.types())) {
+    text.add(" Before you type in a box, delete what's in it.")
+  }
+
+  text
 }
 
 // One sentence for each screen that a version starts on.

@@ -63,3 +63,17 @@ test "a branch at step 10 is indented to stay inside that step" {
   text = render(task, [plan("1", "A A A A A A A A A B"), plan("2", "A A A A A A A A A C")])
   expect text.contains("10. Follow the steps for your version.\n    - In **1**:\n      1. Click")
 }
+
+test "if any version's steps type, readers are told to delete what's there first" {
+  typing = Action { label: "Name", gesture: :type_in(:described("your *own* name")) }
+  expect render(task, [plan("1", "A"), Plan { ..plan("2", ""), steps: [typing] }]).ends_with("""
+    leave it and go on. Before you type in a box, delete what's in it.
+
+    1. Follow the steps for your version.
+       - In **1**:
+         1. Click **A**.
+       - In **2**:
+         1. In the **Name** box, type your \\*own\\* name.
+
+    """)
+}

@@ -470,3 +470,19 @@ test "a box is emptied, unless a list or an assumption gives that value" with sc
     expect show_with([with_box, with_list, assumed], task) == CommandResult { stdout }
   })
 }
+
+test "a box's setting can't be given to a button" with scenarios {
+  with_tool(() => {
+    map = """
+      version "Phone 5"
+      screen "Home"
+        box "Server" sets server
+        button "Use ours" sets server to ours
+      """
+
+    expect show_with([map], "task mail \"Set up mail\"\nask server \"your server's name\"")
+      == refusal(
+        "0.map:4: `server` has a box, so only a box can set it, and it's `filled` or `empty`"
+      )
+  })
+}

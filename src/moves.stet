@@ -87,12 +87,25 @@ pub fn puzzle_for(version: Version, task: Task) -> Puzzle? {
   }
 
   ranked.sort_with((a, b) => a.0 < b.0)
-  Puzzle {
+  var puzzle = Puzzle {
     moves: ranked.map(((_, move)) => move),
     screen_count: screen_numbers.size,
     start,
     assumed: numbering.set_of(version.assumed.map((setting, value) => Fact { setting, value })),
     goals: numbering.set_of(task.goals),
+  }
+
+  puzzle.require_typing(numbering.set_of(task.goals.filter(goal => task.entries.has(goal.setting))))
+  puzzle
+}
+
+// No assumption meets these goals. But if one of their boxes is assumed to be filled, it stays so,
+// and no control has to wait for it.
+fn Puzzle.require_typing(edit self, goals: Facts) {
+  for goal in goals.iter() {
+    if not @assumed.has(goal) { continue }
+    @assumed.remove(goal)
+    for edit move in @moves { move.requires.remove(goal) }
   }
 }
 

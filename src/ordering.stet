@@ -33,7 +33,8 @@ fn places_of(version: Version, task: Task, steps: [Action]) -> List<Place> {
   for at, step in steps {
     places.push(Place { screen })
     if step.opens is some(next) { screen = next }
-    if step.sets is some(change) and certain.put(change.setting, change.value) != change.value {
+    change = step.sets else continue
+    if certain.put(change.setting, change.value) != change.value or step.types() {
       made_at[change] = at
     }
   }
@@ -56,7 +57,7 @@ fn Sequence.try_move(edit self, version: Version, task: Task, from: Int, directi
     step = @steps[to]
 
     // Looking further would be in vain, and is slow on a long route.
-    if affects(@steps[from], step) { return false }
+    if affects(version, @steps[from], step) { return false }
     if passed.screen != place.screen and step.opens != place.screen { continue }
 
     passed_goal = if passed.screen == place.screen { passed.goal } else { none }
@@ -75,7 +76,9 @@ fn Sequence.try_move(edit self, version: Version, task: Task, from: Int, directi
     }
 
     // A step that reveals one of those that are moving, or depends on one, has to come along.
-    if passed_goal is none and step.opens is none and moving.any(at => are_tied(@steps[at], step)) {
+    if passed_goal is none
+        and step.opens is none
+        and moving.any(at => are_tied(version, @steps[at], step)) {
       moving.push(to)
     }
   }
@@ -102,8 +105,13 @@ fn Sequence.with_moved(self, moving: [Int], to: Int, direction: Int) -> Sequence
   Sequence { steps: order.map(at => @steps[at]), places: order.map(at => @places[at]) }
 }
 
-fn are_tied(a: Action, b: Action) -> Bool { affects(a, b) or affects(b, a) }
+fn are_tied(version: Version, a: Action, b: Action) -> Bool {
+  affects(version, a, b) or affects(version, b, a)
+}
 
-fn affects(step: Action, other: Action) -> Bool {
-  step.sets is some(change) and other.conditions.any(fact => fact.setting == change.setting)
+// Typing in a box that's assumed to be filled shows and hides nothing.
+fn affects(version: Version, step: Action, other: Action) -> Bool {
+  step.sets is some(change)
+    and other.conditions.any(fact => fact.setting == change.setting)
+    and not (step.types() and version.assumed.get(change.setting) == change.value)
 }

@@ -3,11 +3,18 @@ import ./moves
 import ./ordering
 import ./reach { Reach }
 import ./route { Settings }
-import ./screens { Action, Fact, Version, empty }
+import ./screens { Action, Fact, Version, empty, filled }
 import ./search
 import ./task_list { Task }
 
-pub type NoRoute = no_control(Fact) | out_of_reach(Fact) | admins_only | no_order | too_tangled
+pub type NoRoute =
+  | no_control(Fact)
+  | no_box(setting: Text)
+  | no_entry(setting: Text)
+  | out_of_reach(Fact)
+  | admins_only
+  | no_order
+  | too_tangled
 
 // Finding a route is hard in general, so each search has to stop somewhere.
 const exact_effort = 50_000_000
@@ -16,6 +23,8 @@ const greedy_effort = 1_000_000_000
 pub fn NoRoute.reason(self) -> Text {
   match self {
     :no_control(goal) => "no control sets `{goal.setting}` to `{goal.value}`"
+    :no_box(setting) => "there's no box to type `{setting}` in"
+    :no_entry(setting) => "the task doesn't say what to type for `{setting}`"
     :out_of_reach(goal) => "no control that sets `{goal.setting}` to `{goal.value}` can be reached"
     :admins_only => "every route passes through an administrator's screen"
     :no_order => "no order of steps makes and saves all of its settings (is a way back missing?)"
@@ -31,6 +40,12 @@ spec fn lacks_control(version: Version, goal: Fact) -> Bool {
   }
 }
 
+spec fn lacks_box(version: Version, setting: Text) -> Bool {
+  every _, screen in version.screens {
+    every box in screen.boxes { box.setting != setting }
+  }
+}
+
 // The search isn't proved, so each route that it proposes has to pass the check that is.
 pub fn find_route(version: Version, task: Task) -> List<Action> {
   claim every before: Settings {
@@ -41,6 +56,11 @@ pub fn find_route(version: Version, task: Task) -> List<Action> {
 
   // The author is told that a control is missing only if the task needs it, and it is.
   claim if fails :no_control(goal) { task.goals.has(goal) and lacks_control(version, goal) }
+  claim if fails :no_box(setting) { task.entries.has(setting) and lacks_box(version, setting) }
+
+  for setting, _ in task.entries {
+    if not version.has_box_for(setting) { fail NoRoute.no_box(setting) }
+  }
 
   steps = propose(version, task) catch reason {
     if task.audience is :admins or reason is :too_tangled { fail reason }
@@ -61,7 +81,7 @@ fn propose(version: Version, task: Task, is_probe: Bool = false) -> List<Action>
   puzzle = moves.puzzle_for(version, task) else fail NoRoute.admins_only
   reachable = Reach(puzzle)
   for number, goal in task.goals {
-    if not reachable.has_fact(number) { fail why_unmet(version, goal) }
+    if not reachable.has_fact(number) { fail why_unmet(version, task, goal) }
   }
 
   var answer = search.search(puzzle, reachable, :exact, exact_effort)
@@ -76,9 +96,14 @@ fn propose(version: Version, task: Task, is_probe: Bool = false) -> List<Action>
   }
 }
 
-fn why_unmet(version: Version, goal: Fact) -> NoRoute {
-  has_control = (goal.value == empty and version.has_box_for(goal.setting))
-    or version.screens.any((_, screen) => screen.actions.any(action => action.sets == goal))
+fn why_unmet(version: Version, task: Task, goal: Fact) -> NoRoute {
+  has_box = (goal.value == filled or goal.value == empty) and version.has_box_for(goal.setting)
+  if has_box and goal.value == filled and not task.entries.has(goal.setting) {
+    return :no_entry(goal.setting)
+  }
+
+  has_control =
+    has_box or version.screens.any((_, screen) => screen.actions.any(action => action.sets == goal))
   if has_control { :out_of_reach(goal) } else { :no_control(goal) }
 }
 

@@ -176,6 +176,41 @@ test "a task with no route is explained" {
   expect route_for(screens, "a on, b on") == NoRoute.no_order.reason()
 }
 
+const sign_in = """
+  screen "Home"
+    box "Name" sets name
+    switch "Remember" sets remember when name is filled
+    switch "Guest" sets guest when name is empty
+    button "Save" saves
+  """
+
+test "typing fills a box, and is saved like any other change" {
+  expect route_for(sign_in, "remember on, name?") == "Name Remember+ Save"
+  expect route_for("assume name is empty\n{sign_in}", "name?, guest on") == "Guest+ Name Save"
+}
+
+test "a box that's assumed to be filled is still typed in, but nothing waits for that" {
+  screens = "assume name is filled\n{sign_in}"
+  expect route_for(screens, "name?") == "Name Save"
+  expect route_for(screens, "name?, remember on") == "Name Remember+ Save"
+  expect route_for(screens, "remember on, name?") == "Remember+ Name Save"
+  expect route_for(screens, "name filled") == ""
+}
+
+test "a listed box gets only what the task says" {
+  expect route_for(sign_in, "name?, guest on")
+    == "no control that sets `guest` to `on` can be reached"
+  expect route_for(sign_in, "name empty, remember on")
+    == "no control that sets `remember` to `on` can be reached"
+  expect route_for(sign_in, "name filled") == "the task doesn't say what to type for `name`"
+  expect route_for(sign_in, "name on") == "no control sets `name` to `on`"
+}
+
+test "nothing but a box takes typing" {
+  other = each("", "assume name is filled", `button "Fill" sets name to filled`)
+  expect route_for("screen \"Home\"\n{other}", "name?") == "there's no box to type `name` in"
+}
+
 test "a route works for every reader, is found if there's one, and can't be bettered" (seed: u64) {
   var rng = random.new(seed)
   for _ in 0..50 {
@@ -206,7 +241,7 @@ fn is_true_of(reason: NoRoute, app: App, job: Job) -> Bool {
     })
     :admins_only => app.least_cost(as_admin) is not none
     :no_order => app.least_cost(as_admin) is none and unmet.all(goal => app.has_control_for(goal))
-    :too_tangled => false
+    :too_tangled | :no_box(_) | :no_entry(_) => false
   }
 }
 

@@ -2,7 +2,7 @@
 //
 // The spec functions follow a real reader, whose settings start as `before`. The check knows only
 // what the map assumes, and is proved right for every reader who fits those assumptions.
-import ./screens { Action, Fact, Screen, TextBox, Version }
+import ./screens { Action, Entry, Fact, Screen, TextBox, Version }
 import ./task_list { Task }
 
 // The value of every setting, for one reader.
@@ -23,6 +23,16 @@ pub spec fn holds_after(before: Settings, steps: [Action], fact: Fact) -> Bool {
     change.value == fact.value
   } else {
     holds_after(before, steps[..steps.size - 1], fact)
+  }
+}
+
+// What the steps leave typed in a setting's box. Whatever was there before them doesn't count.
+spec fn typed_after(steps: [Action], setting: Text) -> Entry? {
+  last = steps.last() else return none
+  if last.sets is some(change) and change.setting == setting {
+    if last.gesture is :type_in(entry) { entry } else { none }
+  } else {
+    typed_after(steps[..steps.size - 1], setting)
   }
 }
 
@@ -49,6 +59,7 @@ spec fn is_on_box(step: Action, box: TextBox) -> Bool {
     and step.sets is some(change)
     and change.setting == box.setting
     and match step.gesture {
+      :type_in(_) => change.value == "filled"
       :delete_text => change.value == "empty"
       else => false
     }
@@ -75,9 +86,13 @@ pub spec fn avoids_admin_screens(version: Version, steps: [Action]) -> Bool {
   every done in 0..=steps.size { ends_on_ordinary_screen(version, steps[..done]) }
 }
 
-// Rule 3, in two halves.
+// Rule 3, in three parts.
 pub spec fn leaves_settings(before: Settings, steps: [Action], goals: [Fact]) -> Bool {
   every goal in goals { holds_after(before, steps, goal) }
+}
+
+pub spec fn leaves_entries(steps: [Action], task: Task) -> Bool {
+  every setting, entry in task.entries { typed_after(steps, setting) == entry }
 }
 
 pub spec fn loses_no_change(version: Version, steps: [Action]) -> Bool {
@@ -119,6 +134,7 @@ pub spec fn does_task(version: Version, task: Task, before: Settings, steps: [Ac
   every_step_is_visible(version, before, steps)
     and (task.audience is :admins or avoids_admin_screens(version, steps))
     and leaves_settings(before, steps, task.goals)
+    and leaves_entries(steps, task)
     and loses_no_change(version, steps)
 }
 
@@ -129,9 +145,11 @@ pub fn is_valid(version: Version, task: Task, steps: [Action]) -> Bool {
   }
 
   var at = version.start, certain = version.assumed, is_unsaved = false
+  var typed = Map<Text, Entry>()
   for done, step in steps {
     invariant at == screen_after(version, steps[..done])
     invariant is_unsaved == is_unsaved_after(version, steps[..done])
+    invariant every setting: Text { typed.get(setting) == typed_after(steps[..done], setting) }
     invariant every before: Settings {
       if fits_assumptions(version, before) {
         every fact: Fact {
@@ -161,6 +179,11 @@ pub fn is_valid(version: Version, task: Task, steps: [Action]) -> Bool {
     if step.sets is some(change) {
       certain[change.setting] = change.value
       if screen.needs_saving() { is_unsaved = true }
+      if step.gesture is :type_in(entry) {
+        typed[change.setting] = entry
+      } else {
+        _ = typed.swap_remove(change.setting)
+      }
     }
 
     if step.saves { is_unsaved = false }
@@ -169,7 +192,10 @@ pub fn is_valid(version: Version, task: Task, steps: [Action]) -> Bool {
   }
 
   last_screen = version.screens.get(at) else return false
-  may_enter(task, last_screen) and all_hold(certain, task.goals) and not is_unsaved
+  may_enter(task, last_screen)
+    and all_hold(certain, task.goals)
+    and task.entries.all((setting, entry) => typed.get(setting) == entry)
+    and not is_unsaved
 }
 
 pub fn may_enter(task: Task, screen: Screen) -> Bool {

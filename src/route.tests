@@ -71,3 +71,14 @@ test "a dialog's change may be carried to its other screens, and no further" {
   refused = each("Dark", "Dark Next", "Next Finish Back Dark", "Dark Fonts Apply Close Finish")
   expect not accepts(refused, map: map)
 }
+
+test "a box has to get just what the task says, whatever is assumed" {
+  version = version_of("assume name is filled\nscreen \"Home\"\nbox \"Name\" sets name")
+  box = version.screens.values()[0].boxes[0]
+  right = box.typing(:described("your name"))
+  expect is_valid(version, task_of("name?"), [right])
+  expect not is_valid(version, task_of("name?"), [])
+  expect not is_valid(version, task_of("name?"), [box.typing(:described("a name")), right])
+  expect not is_valid(version, task_of("name?"), [box.emptying(), right])
+  expect not is_valid(version, task_of("name empty"), [right, box.emptying()])
+}

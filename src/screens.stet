@@ -3,6 +3,10 @@
 // That a setting has a value, such as `theme` being `dark`.
 pub data Fact { setting: Text, value: Text }
 
+// What a reader is told to type.
+pub type Entry =
+  | described(words: Text)  // Such as "your mobile number".
+
 pub type Gesture =
   | click
   | open_menu
@@ -12,6 +16,7 @@ pub type Gesture =
   | tick
   | untick
   | choose(option: Text)
+  | type_in(Entry)
   | delete_text
 
 // One thing that a reader can do to a control. A button has one action, a switch has two, and a
@@ -32,12 +37,22 @@ pub const empty = "empty"
 // A box has no actions of its own, since what may be done to it depends on the task.
 pub data TextBox { label: Text, setting: Text, conditions: List<Fact> = [] }
 
-pub fn TextBox.emptying(self) -> Action {
-  sets = Fact { setting: @setting, value: empty }
-  Action { label: @label, gesture: :delete_text, conditions: @conditions, sets }
+pub fn TextBox.typing(self, entry: Entry) -> Action { @action(:type_in(entry), filled) }
+
+pub fn TextBox.emptying(self) -> Action { @action(:delete_text, empty) }
+
+fn TextBox.action(self, gesture: Gesture, value: Str) -> Action {
+  Action {
+    label: @label,
+    gesture,
+    conditions: @conditions,
+    sets: Fact { setting: @setting, value },
+  }
 }
 
-pub fn Action.is_in_box(self) -> Bool { @gesture is :delete_text }
+pub fn Action.types(self) -> Bool { @gesture is :type_in(_) }
+
+pub fn Action.is_in_box(self) -> Bool { @gesture is :type_in(_) | :delete_text }
 
 pub data Screen {
   is_for_admins: Bool = false,

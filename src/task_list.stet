@@ -1,5 +1,5 @@
 // A task, and the .tasks files that list them. README.md gives the format.
-import ./screens { Action, Fact, TextBox, empty }
+import ./screens { Action, Entry, Fact, TextBox, empty, filled }
 import ./source { Line }
 
 pub type Audience = staff | admins
@@ -8,9 +8,10 @@ pub data Task {
   id: Text,
   title: Text,
   audience: Audience = :staff,
-  intro: List<Text> = [],    // Paragraphs of Markdown.
-  goals: List<Fact> = [],    // The settings that the task must leave behind.
-  skipped: List<Text> = [],  // The versions that are known to have no way of doing it.
+  intro: List<Text> = [],             // Paragraphs of Markdown.
+  goals: List<Fact> = [],             // The settings that the task must leave behind.
+  entries: Map<Text, Entry> = Map(),  // What to type, for the goals that only typing meets.
+  skipped: List<Text> = [],           // The versions that are known to have no way of doing it.
 }
 
 // Adds a file's tasks to those from earlier files.
@@ -49,9 +50,11 @@ fn read_header(edit line: Line) -> Task {
 
 fn Task.read_detail(edit self, edit line: Line, version_names: [Text]) {
   if line.accept("leave") {
-    setting = line.name("a setting")
-    if @lists(setting) { fail line.mistake("this task already lists `{setting}`") }
+    setting = @read_new_setting(edit line)
     @goals.push(Fact { setting, value: line.name("a value") })
+  } else if line.accept("ask") {
+    setting = @read_new_setting(edit line)
+    @add_entry(setting, :described(line.quoted("words for what to type")))
   } else if line.accept("intro") {
     @intro.push(read_paragraph(edit line))
   } else if line.accept("skip") {
@@ -59,10 +62,21 @@ fn Task.read_detail(edit self, edit line: Line, version_names: [Text]) {
     if not version_names.has(name) { fail line.mistake("there's no version \"{name}\"") }
     @skipped.push(name)
   } else {
-    fail line.expected("task, leave, intro or skip")
+    fail line.expected("task, leave, ask, intro or skip")
   }
 
   line.end()
+}
+
+fn Task.read_new_setting(self, edit line: Line) -> Text {
+  setting = line.name("a setting")
+  if @lists(setting) { fail line.mistake("this task already lists `{setting}`") }
+  setting
+}
+
+fn Task.add_entry(edit self, setting: Str, entry: Entry) {
+  @goals.push(Fact { setting, value: filled })
+  @entries[setting] = entry
 }
 
 // HTML or a code fence could run on past the paragraph's end, and swallow the steps.
@@ -81,5 +95,6 @@ pub fn Task.lists(self, setting: Str) -> Bool { @goals.any(goal => goal.setting 
 
 // The one thing that a route may do to a box, if there is one.
 pub fn Task.step_for(self, box: TextBox) -> Action? {
+  if @entries.get(box.setting) is some(entry) { return box.typing(entry) }
   if @goals.has(Fact { setting: box.setting, value: empty }) { box.emptying() } else { none }
 }

@@ -47,7 +47,7 @@ test mistake_in {
   "task t \"T\"\nleave a on\nleave a off"  => "3: this task already lists `a`"
   "task t \"T\"\nleave a is on"            => "2: expected the end of the line, but found `on`"
   "task t \"T\"\nskip \"Postbox 9\""       => `2: there's no version "Postbox 9"`
-  "task t \"T\"\nset a on"                 => "2: expected task, leave, intro or skip, but found `set`"
+  "task t \"T\"\nset a on"                 => "2: expected task, leave, ask, intro or skip, but found `set`"
   "task t \"T\"\nleave a on\ntask t \"U\"" => "3: there's already a task `t`"
 }
 
@@ -61,4 +61,15 @@ test "an intro is refused for a `<` or a fence, wherever it is and however it's 
 test "any other Markdown in an intro is kept as it is" {
   intro = each("[A](a.md) **b** `c` &lt; 2 > 1", "``a ` b`` ~~old~~", "`` ` ~~ ~", "`~`~`~")
   expect parse(task_with(intro))[0].intro == [intro]
+}
+
+test "an `ask` line counts as a `leave` line" {
+  ask = `ask phone " your  number"`
+  expect mistake_in("task t \"T\"\n{ask}") == "none"
+  expect mistake_in("task t \"T\"\n{each("leave phone empty\n{ask}", "{ask}\nleave phone empty")}")
+    == "3: this task already lists `phone`"
+
+  task = parse("task t \"T\"\nleave a on\n{ask}\nleave b on")[0]
+  expect task.goals.map(goal => "{goal.setting} {goal.value}") == ["a on", "phone filled", "b on"]
+  expect task.entries.get("phone") == Entry.described("your number")
 }

@@ -1,12 +1,14 @@
 // The words of a step, in Markdown.
 import ./emphasis { appears_as, has_bold }
 import ./reader
-import ./screens { Action }
+import ./screens { Action, Entry }
 
 pub fn step(action: Action) -> Text {
   // A step names its control, and any option, just as the map does, and nothing else.
   claim if action.gesture is :choose(option) {
     has_bold(result, [action.label, option])
+  } else if action.gesture is :type_in(entry) {
+    says_to_type(result, action.label, entry)
   } else {
     has_bold(result, [action.label])
   }
@@ -22,6 +24,7 @@ pub fn step(action: Action) -> Text {
     :turn_off => sentence("Turn off ", label, ".")
     :tick => sentence("Select the ", label, " checkbox.")
     :untick => sentence("Clear the ", label, " checkbox.")
+    :type_in(entry) => "{up_to_entry(action.label)}{entry_text(entry)}."
     :delete_text => sentence("Delete any text in the ", label, " box.")
     :choose(option) => {
       list = sentence("In the ", label, " list, ")
@@ -29,6 +32,36 @@ pub fn step(action: Action) -> Text {
       proof emphasis.joined(list, choice)
       list + choice
     }
+  }
+}
+
+// Whether the step names this box, and then has nothing but the entry and a full stop.
+spec fn says_to_type(words: Str, label: Str, entry: Entry) -> Bool {
+  lead = up_to_entry(label)
+  has_bold(lead, [label])
+    and words.starts_with(lead)
+    and words.size > lead.size
+    and words.ends_with(".")
+    and shows_entry(words.bytes[lead.size..words.size - 1], entry)
+}
+
+spec fn shows_entry(markdown: [u8], entry: Entry) -> Bool {
+  match entry {
+    :described(words) => appears_as(markdown, words)
+  }
+}
+
+fn up_to_entry(label: Str) -> Text {
+  claim has_bold(result, [label]) and not result.has('\n')
+
+  sentence("In the ", bold(label), " box, type ")
+}
+
+fn entry_text(entry: Entry) -> Text {
+  claim shows_entry(result, entry) and not result.has('\n')
+
+  match entry {
+    :described(words) => escape(words)
   }
 }
 
