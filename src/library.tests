@@ -225,3 +225,60 @@ test "whatever is written between quotes, it's refused or it leaves the steps on
     expect lines.any(line => line.starts_with("1. In the "))
   }
 }
+
+// Reads a line from the left as CommonMark does, and gives the text of its first span of code and
+// what follows that.
+fn first_code_in(line: Str) -> (Text, Text)? {
+  var start = 0
+  while try line.get(start) != '`' {
+    start += if line[start] == '\\' { 2 } else { 1 }
+  }
+
+  opened = line.skip(start, "`")
+  var at = opened
+  loop {
+    at += try line[at..].find('`')
+    end = line.skip(at, "`")
+    if end - at == opened - start {
+      code = line[opened..at]
+      is_padded = code.starts_with(" ") and code.ends_with(" ") and not code.is_blank()
+      return (if is_padded { code[1..code.size - 1] } else { code }, line[end..])
+    }
+
+    at = end
+  }
+}
+
+fn article_for_box(label: Str, text: Str) -> Text {
+  map = "version \"V\"\nscreen \"Home\"\nbox \"{label}\" sets s\nbutton \"OK\" saves"
+  sources = load([
+    SourceFile { name: "a.map", kind: :map, text: map },
+    SourceFile {
+      name: "a.tasks",
+      kind: :tasks,
+      text: "task t \"T\"\nleave s \"{text.replace("\"", "\"\"")}\"",
+    },
+  ])
+
+  sources.draft(sources.tasks[0]).markdown
+}
+
+test "exact text is refused, or reads back as it was and changes nothing else" (seed: u64) {
+  var rng = random.new(seed)
+  pieces = markup + ["\"", "**V**", "&amp;", "#", "\u{e9}", "nothing to do."]
+  for _ in 0..100 {
+    label = "A" + markup[rng.below(markup.size)]
+    text = List.filled_by(rng.between(1, 6), _ => pieces[rng.below(pieces.size)]).join("")
+    is_tidy = text.words().list().join(" ") == text
+      and not text.contains("\u{200b}")
+      and not text.contains("\u{1fef}")
+    if not is_tidy {
+      expect article_for_box(label, text) fails LoadError { .. }
+      continue
+    }
+
+    (before, some(step)) = article_for_box(label, text).cut_text("\n1. ") else panic("it has steps")
+    expect before == article_for_box(label, "plain").cut_text("\n1. ").0
+    expect first_code_in(step) == (text, ".\n2. Click **OK**.\n")
+  }
+}

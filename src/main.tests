@@ -486,3 +486,118 @@ test "a box's setting can't be given to a button" with scenarios {
       )
   })
 }
+
+test "steps that type are made in the task's order, and shared where they agree" with scenarios {
+  with_tool(() => {
+    older = """
+      version "Phone 5"
+      screen "Home"
+        button "Accounts" opens "Account"
+      screen "Account"
+        switch "Use TLS" sets tls
+        box "Server" sets server
+        box "Email" sets address
+        button "Save" saves
+      """
+
+    newer = """
+      version "Phone 6"
+      screen "Home"
+        button "Accounts" opens "Account"
+      screen "Account"
+        box "Host name" sets server
+        switch "Use TLS" sets tls
+        box "Email" sets address
+        button "Save" saves
+      """
+
+    task = """
+      task mail "Set up mail on your phone"
+        ask address "your work address"
+        leave tls on
+        leave server "imap.example.org"
+      """
+
+    stdout = """
+      # Set up mail on your phone
+
+      These steps are for **Phone 5** and **Phone 6**.
+
+      Start on the **Home** screen. {typing_advice}
+
+      1. Click **Accounts**.
+      2. In the **Email** box, type your work address.
+      3. Turn on **Use TLS**.
+      4. Follow the steps for your version.
+         - In **Phone 5**:
+           1. In the **Server** box, type `imap.example.org`.
+         - In **Phone 6**:
+           1. In the **Host name** box, type `imap.example.org`.
+      5. Click **Save**.
+
+      """
+
+    expect show_with([older, newer], task) == CommandResult { stdout }
+  })
+}
+
+const typing_advice = "If a switch, checkbox or list is already as a step says, leave it and go on. Before you type in a box, delete what's in it."
+
+test "exact text is shown as code, and an `ask` line's words as plain text" with scenarios {
+  with_tool(() => {
+    map = """
+      version "Files 3"
+      screen "Home"
+        box "Folder" sets folder
+        box "Filter *" sets filter
+        box "Command" sets command
+        box "State" sets state
+        box "User" sets user
+      """
+
+    task = """
+      task share "Connect to the share"
+        leave folder "\\\\files\\hr_team$\\"
+        leave filter "**/*.tmp <!-- ""a & b"" #1"
+        leave command "`id` or ``x"
+        leave state "empty"
+        ask user "your first_last name, without `HR\\`"
+      """
+
+    stdout = """
+      # Connect to the share
+
+      These steps are for **Files 3**.
+
+      Start on the **Home** screen. {typing_advice}
+
+      1. In the **Folder** box, type `\\\\files\\hr_team$\\`.
+      2. In the **Filter \\*** box, type `**/*.tmp <!-- "a & b" #1`.
+      3. In the **Command** box, type ``` `id` or ``x ```.
+      4. In the **State** box, type `empty`.
+      5. In the **User** box, type your first\\_last name, without \\`HR\\\\\\`.
+
+      """
+
+    expect show_with([map], task) == CommandResult { stdout }
+  })
+}
+
+test "exact text that isn't tidy is refused, even in another task" with scenarios {
+  with_tool(() => {
+    task = """
+      task guest "Join the guest network"
+        leave network "Guest Net"
+      task wifi "Join the staff network"
+        leave network "Staff  Net"
+      """
+
+    refused = refusal(
+      "desk.tasks:4: exact text can't hold spare or unusual blanks, hidden characters or loose accents; retype it"
+    )
+
+    expect show_with(["version \"Phone 5\"\nscreen \"Home\"\nbox \"Network\" sets network"], task)
+      == refused
+    expect run_command("show maps wifi") == refused
+  })
+}

@@ -5,6 +5,7 @@ pub data Fact { setting: Text, value: Text }
 
 // What a reader is told to type.
 pub type Entry =
+  | exact(text: Text)
   | described(words: Text)  // Such as "your mobile number".
 
 pub type Gesture =

@@ -5,7 +5,8 @@ import unicode
 // Something wrong in a file that staff wrote.
 pub data Mistake { line: Int, message: Text }
 
-type Token = word(Text) | quoted(Text)
+// A quoted text has been tidied, and `is_as_written` says that this changed nothing.
+type Token = word(Text) | quoted(text: Text, is_as_written: Bool)
 
 // One line of a file, which a parser consumes from left to right.
 pub type Line { pub readonly number: Int, tokens: List<Token>, position: Size = 0 }
@@ -32,7 +33,7 @@ fn tokenize(text: Str, line: Int) -> List<Token> {
     if scanner.is_at_end() or scanner.eat("#") { return tokens }
 
     if scanner.eat("\"") {
-      tokens.push(:quoted(read_quoted(edit scanner, line)))
+      tokens.push(read_quoted(edit scanner, line))
     } else {
       tokens.push(:word(scanner.eat_chars_while(c => not c.is_space() and c != '"' and c != '#')))
     }
@@ -40,7 +41,7 @@ fn tokenize(text: Str, line: Int) -> List<Token> {
 }
 
 // Reads what follows an opening quote. Two quotes in a row stand for one.
-fn read_quoted(edit scanner: scan.Scanner, line: Int) -> Text {
+fn read_quoted(edit scanner: scan.Scanner, line: Int) -> Token {
   var text = ""
   loop {
     text.add(scanner.eat_until('"'))
@@ -54,7 +55,8 @@ fn read_quoted(edit scanner: scan.Scanner, line: Int) -> Text {
     fail Mistake { line, message: "there's nothing between the quotes" }
   }
 
-  tidy
+  is_as_written = tidy == text
+  :quoted(tidy, is_as_written)
 }
 
 // A soft hyphen, and the spaces that have no width. These only say where a line may break.
@@ -73,7 +75,7 @@ pub fn Line.mistake(self, message: Str) -> Mistake { Mistake { line: @number, me
 pub fn Line.expected(self, wanted: Str) -> Mistake {
   @mistake(match @tokens.get(@position) {
     some(:word(word)) => "expected {wanted}, but found `{word}`"
-    some(:quoted(text)) => "expected {wanted}, but found \"{text}\""
+    some(:quoted(text, _)) => "expected {wanted}, but found \"{text}\""
     none => "expected {wanted}, but the line ends"
   })
 }
@@ -106,7 +108,20 @@ pub fn Line.name(edit self, what: Str) -> Text {
 }
 
 pub fn Line.quoted(edit self, what: Str) -> Text {
-  some(:quoted(text)) = @tokens.get(@position) else fail @expected("{what} in double quotes")
+  some(:quoted(text, _)) = @tokens.get(@position) else fail @expected("{what} in double quotes")
+  @position += 1
+  text
+}
+
+// Consumes a quoted text that has to be kept character for character, if one comes next.
+pub fn Line.accept_exact(edit self) -> Text? {
+  some(:quoted(text, is_as_written)) = @tokens.get(@position) else return none
+  if not is_as_written {
+    fail @mistake(
+      "exact text can't hold spare or unusual blanks, hidden characters or loose accents; retype it"
+    )
+  }
+
   @position += 1
   text
 }

@@ -5,11 +5,11 @@ fn first_line(text: Str) -> Line { lines(text).first() else panic("the test's te
 test "blank lines and comments are skipped, but still counted" {
   found = lines("\u{feff}# a comment\r\n\r\n\tscreen \"Room #1\"# another\r\nlast")
   expect found.map(line => line.number) == [3, 4]
-  expect found[0].tokens == [:word("screen"), :quoted("Room #1")]
+  expect found[0].tokens == [:word("screen"), :quoted("Room #1", true)]
 }
 
 test "a label keeps its backslashes, undoubles its quotes and loses spare blanks" {
-  expect first_line(`" Use  ""C:\Temp"" "`).tokens == [:quoted(`Use "C:\Temp"`)]
+  expect first_line(`" Use  ""C:\Temp"" "`).tokens == [:quoted(`Use "C:\Temp"`, false)]
 }
 
 // Each of these has to stay as it is, including the joiners that change how their neighbors look.
@@ -58,7 +58,8 @@ test "a label is read by how it looks, and keeps all that can be seen" (seed: u6
   }
 
   label = words.join(" ")
-  expect first_line("\"{respelled(edit rng, label)}\"").tokens == [:quoted(label)]
+  expect first_line("\"{respelled(edit rng, label)}\"").tokens == [:quoted(label, false)]
+  expect first_line("\"{label}\"").tokens == [:quoted(label, true)]
   expect lines("\"{respelled(edit rng, "")}\"") fails Mistake { line: 1, .. }
 }
 

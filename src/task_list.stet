@@ -51,7 +51,11 @@ fn read_header(edit line: Line) -> Task {
 fn Task.read_detail(edit self, edit line: Line, version_names: [Text]) {
   if line.accept("leave") {
     setting = @read_new_setting(edit line)
-    @goals.push(Fact { setting, value: line.name("a value") })
+    if line.accept_exact() is some(text) {
+      @add_entry(setting, :exact(text))
+    } else {
+      @goals.push(Fact { setting, value: line.name("a value") })
+    }
   } else if line.accept("ask") {
     setting = @read_new_setting(edit line)
     @add_entry(setting, :described(line.quoted("words for what to type")))

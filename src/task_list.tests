@@ -73,3 +73,11 @@ test "an `ask` line counts as a `leave` line" {
   expect task.goals.map(goal => "{goal.setting} {goal.value}") == ["a on", "phone filled", "b on"]
   expect task.entries.get("phone") == Entry.described("your number")
 }
+
+test "exact text is kept as it's written, and is refused if tidying would change it" {
+  expect parse("task t \"T\"\nleave a \"\"\"x\"\" \\ #\u{e9}\" # \"y\"")[0].entries.get("a")
+    == Entry.exact("\"x\" \\ #\u{e9}")
+
+  text = each("", " ", " a", "a ", "a  b", "a\tb", "a\u{a0}b", "a\u{200b}b", "e\u{301}", "\u{1fef}")
+  expect parse("task t \"T\"\nleave a \"{text}\"") fails source.Mistake { line: 2, .. }
+}

@@ -1,4 +1,5 @@
 // The words of a step, in Markdown.
+import ./code_span { is_code_for, run_before }
 import ./emphasis { appears_as, has_bold }
 import ./reader
 import ./screens { Action, Entry }
@@ -47,6 +48,7 @@ spec fn says_to_type(words: Str, label: Str, entry: Entry) -> Bool {
 
 spec fn shows_entry(markdown: [u8], entry: Entry) -> Bool {
   match entry {
+    :exact(text) => is_code_for(markdown, text)
     :described(words) => appears_as(markdown, words)
   }
 }
@@ -61,6 +63,7 @@ fn entry_text(entry: Entry) -> Text {
   claim shows_entry(result, entry) and not result.has('\n')
 
   match entry {
+    :exact(text) => code(text)
     :described(words) => escape(words)
   }
 }
@@ -116,5 +119,33 @@ pub fn escape(text: Str) -> Text {
   escaped.into_text() else panic("a backslash only goes before an ASCII character")
 }
 
+// Makes text appear as code, character for character. Markdown has no escapes there.
+fn code(text: Str) -> Text {
+  require not text.is_empty() and not text.starts_with(" ") and not text.has('\n')
+  claim is_code_for(result, text) and not result.has('\n')
+
+  inside = if text.has('`') { " {text} " } else { "{text}" }
+  fence = "`".repeat(longest_run(inside) + 1)
+  "{fence}{inside}{fence}"
+}
+
+// Of backticks.
+fn longest_run(text: [u8]) -> Size {
+  claim every end in 0..=text.size { run_before(text, end) <= result }
+
+  var longest: Size = 0, run: Size = 0
+  for at, byte in text {
+    invariant run == run_before(text, at)
+      and every end in 0..=at { run_before(text, end) <= longest }
+
+    run = if byte == '`' { run + 1 } else { 0 }
+    longest = max(longest, run)
+  }
+
+  longest
+}
+
+expect code(`C:\*.tmp`) == "`C:\\*.tmp`"
+expect code("a`b") == "`` a`b ``"
 expect bold("Café") == "**Café**"
 expect bold(`<b>*.tmp & C:\`) == `**\<b\>\*.tmp \& C:\\**`
