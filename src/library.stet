@@ -69,7 +69,7 @@ pub data Draft {
   notes: List<Text>,  // What the steps change besides the task's settings.
 }
 
-// Rules 1 to 3, whatever a reader's settings were.
+// Rules 1 to 3 and 8, whatever a reader's settings were.
 spec fn works_for_everyone(version: Version, task: Task, steps: [Action]) -> Bool {
   every before: Settings {
     if route.fits_assumptions(version, before) { route.does_task(version, task, before, steps) }

@@ -427,7 +427,7 @@ test "a box is emptied, unless a list or an assumption gives that value" with sc
     with_box = """
       version "Web 1"
       screen "Home"
-        box "Proxy" sets proxy
+        box "Proxy" sets proxy asks "your proxy"
         checkbox "Detect settings" sets detect when proxy is empty
       """
 
@@ -496,7 +496,7 @@ test "steps that type are made in the task's order, and shared where they agree"
       screen "Account"
         switch "Use TLS" sets tls
         box "Server" sets server
-        box "Email" sets address
+        box "Email" sets address asks "an address"
         button "Save" saves
       """
 
@@ -599,5 +599,85 @@ test "exact text that isn't tidy is refused, even in another task" with scenario
     expect show_with(["version \"Phone 5\"\nscreen \"Home\"\nbox \"Network\" sets network"], task)
       == refused
     expect run_command("show maps wifi") == refused
+  })
+}
+
+test "a version that wants a password asks for it, and the author is told" with scenarios {
+  with_tool(() => {
+    wizard = """
+      screen "Home"
+        button "Forwarding" opens "Number"
+      screen "Number" in "Forwarding"
+        box "Forward to" sets number when forward is on
+        switch "Forward calls" sets forward
+        button "Next" opens "Confirm" when number is filled
+      screen "Confirm" in "Forwarding"
+      """
+
+    older = "version \"Calls 1\"\n{wizard}\nbutton \"Finish\" saves opens \"Home\""
+    newer = """
+      version "Calls 2"
+      {wizard}
+        box "Password" sets password asks "your password"
+        button "Finish" saves opens "Home" when password is filled
+      """
+
+    task =
+      "task forward \"Forward your calls\"\nask number \"your mobile number\"\nleave forward on"
+    stdout = """
+      # Forward your calls
+
+      These steps are for **Calls 1** and **Calls 2**.
+
+      Start on the **Home** screen. {typing_advice}
+
+      1. Click **Forwarding**.
+      2. Turn on **Forward calls**.
+      3. In the **Forward to** box, type your mobile number.
+      4. Click **Next**.
+      5. Follow the steps for your version.
+         - In **Calls 1**, skip this step.
+         - In **Calls 2**:
+           1. In the **Password** box, type your password.
+      6. Click **Finish**.
+
+      """
+
+    stderr = "helpmaps: note: forward: the steps for \"Calls 2\" also set `password` to `filled`\n"
+    expect show_with([older, newer], task) == CommandResult { stdout, stderr }
+  })
+}
+
+test "a route goes round the boxes that its task doesn't list" with scenarios {
+  with_tool(() => {
+    map = """
+      version "Chat 4"
+      screen "Home"
+        box "Status" sets status asks "any status"
+        box "Topic" sets topic
+        switch "Quiet" sets quiet when status is filled
+        switch "Hush" sets quiet when topic is empty
+        menu "More" opens "More"
+      screen "More"
+        button "Settings" opens "Settings"
+      screen "Settings"
+        switch "Do not disturb" sets quiet
+      """
+
+    stdout = """
+      # Silence chat
+
+      These steps are for **Chat 4**.
+
+      Start on the **Home** screen. If a switch, checkbox or list is already as a step says, leave it and go on.
+
+      1. Open the **More** menu.
+      2. Click **Settings**.
+      3. Turn on **Do not disturb**.
+
+      """
+
+    expect show_with([map], "task quiet \"Silence chat\"\nleave quiet on")
+      == CommandResult { stdout }
   })
 }

@@ -162,12 +162,13 @@ fn Parser.end_list(edit self) {
   }
 }
 
-// box "LABEL" sets SETTING [when …]
+// box "LABEL" sets SETTING [asks "WORDS"] [when …]
 fn Parser.read_box(edit self, edit line: Line) {
   label = line.quoted("the control's label")
   line.keyword("sets")
-  setting = line.name("a setting")
-  box = TextBox { label, setting, conditions: @read_conditions(edit line) }
+  var box = TextBox { label, setting: line.name("a setting") }
+  if line.accept("asks") { box.asks = line.quoted("words for what to type") }
+  box.conditions = @read_conditions(edit line)
   @screen_for(line, box.emptying()).boxes.push(box)
 }
 

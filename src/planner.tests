@@ -206,6 +206,34 @@ test "a listed box gets only what the task says" {
   expect route_for(sign_in, "name on") == "no control sets `name` to `on`"
 }
 
+test "a listed box isn't given the words that the map asks for" {
+  screens = sign_in.replace("sets name", "sets name asks \"any name\"")
+  expect route_for(screens, "remember on") == "Name Remember+ Save"
+  expect route_for(screens, "name empty, remember on")
+    == "no control that sets `remember` to `on` can be reached"
+  expect route_for(screens, "name filled") == "the task doesn't say what to type for `name`"
+}
+
+test "a shortcut isn't worth typing in an unlisted box, however long the task" {
+  count = each(1, 30)
+  screens = """
+    screen "Home"
+      {List.filled_by(count, n => "switch \"S{n}\" sets s{n}").join("\n")}
+      box "Password" sets password asks "your password"
+      button "Quick" opens "Options" when password is filled
+      button "File" opens "File"
+    screen "File"
+      button "More" opens "More"
+    screen "More"
+      button "Options" opens "Options"
+    screen "Options"
+      switch "Macros" sets macros
+    """
+
+  goals = List.filled_by(count, n => "s{n} on").join(",")
+  expect route_for(screens, "{goals}, macros on").ends_with("+ File More Options Macros+")
+}
+
 test "nothing but a box takes typing" {
   other = each("", "assume name is filled", `button "Fill" sets name to filled`)
   expect route_for("screen \"Home\"\n{other}", "name?") == "there's no box to type `name` in"

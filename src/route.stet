@@ -130,12 +130,36 @@ pub proof fn dialog_is_saved(dialog: Text, version: Version, steps: [Action], at
   if not steps[at].saves { dialog_is_saved(dialog, version, steps, at + 1) }
 }
 
+// Rule 8.
+pub spec fn uses_boxes_as_told(version: Version, task: Task, steps: [Action]) -> Bool {
+  every done in 0..steps.size { is_called_for(version, task, steps[..done], steps[done]) }
+}
+
+// A step that types has the task's words for its box, or the map's if the task doesn't list it. One
+// that empties a box is asked for by the task.
+spec fn is_called_for(version: Version, task: Task, earlier: [Action], step: Action) -> Bool {
+  if step.gesture is not :type_in(_) | :delete_text { return true }
+
+  screen = version.screens.get(screen_after(version, earlier)) else return false
+  any box in screen.boxes {
+    is_on_box(step, box)
+      and if step.gesture is not :type_in(entry) {
+        task.goals.has(Fact { setting: box.setting, value: "empty" })
+      } else if any goal in task.goals { goal.setting == box.setting } {
+        task.entries.get(box.setting) == entry
+      } else {
+        entry is :described(words) and box.asks == words
+      }
+  }
+}
+
 pub spec fn does_task(version: Version, task: Task, before: Settings, steps: [Action]) -> Bool {
   every_step_is_visible(version, before, steps)
     and (task.audience is :admins or avoids_admin_screens(version, steps))
     and leaves_settings(before, steps, task.goals)
     and leaves_entries(steps, task)
     and loses_no_change(version, steps)
+    and uses_boxes_as_told(version, task, steps)
 }
 
 // Walks through the steps, relying only on the settings that are certain at each point.
@@ -171,6 +195,8 @@ pub fn is_valid(version: Version, task: Task, steps: [Action]) -> Bool {
     invariant every i in 0..done {
       if drops_changes(version, steps[..i + 1]) { not is_unsaved_after(version, steps[..i + 1]) }
     }
+
+    invariant every i in 0..done { is_called_for(version, task, steps[..i], steps[i]) }
 
     screen = version.screens.get(at) else return false
     if not may_enter(task, screen) or not offers(task, screen, step) { return false }

@@ -82,3 +82,19 @@ test "a box has to get just what the task says, whatever is assumed" {
   expect not is_valid(version, task_of("name?"), [box.emptying(), right])
   expect not is_valid(version, task_of("name empty"), [right, box.emptying()])
 }
+
+test "an unlisted box may only be given the words that it asks for" {
+  version = version_of("screen \"Home\"\nbox \"A\" sets a asks \"a name\"\nbox \"B\" sets b")
+  [asking, silent] = version.screens.values()[0].boxes else panic("there are two")
+  task = Task { id: "t", title: "T" }
+  expect is_valid(version, task, [asking.typing(:described("a name"))])
+
+  step = each(
+    asking.typing(:described("a number")),
+    asking.typing(:exact("a name")),
+    asking.emptying(),
+    silent.typing(:described("a name")),
+  )
+
+  expect not is_valid(version, task, [step])
+}

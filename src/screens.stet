@@ -36,7 +36,12 @@ pub const filled = "filled"
 pub const empty = "empty"
 
 // A box has no actions of its own, since what may be done to it depends on the task.
-pub data TextBox { label: Text, setting: Text, conditions: List<Fact> = [] }
+pub data TextBox {
+  label: Text,
+  setting: Text,
+  asks: Text? = none,  // Words for what to type, if the task doesn't list the setting.
+  conditions: List<Fact> = [],
+}
 
 pub fn TextBox.typing(self, entry: Entry) -> Action { @action(:type_in(entry), filled) }
 

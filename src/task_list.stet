@@ -99,6 +99,7 @@ pub fn Task.lists(self, setting: Str) -> Bool { @goals.any(goal => goal.setting 
 
 // The one thing that a route may do to a box, if there is one.
 pub fn Task.step_for(self, box: TextBox) -> Action? {
+  if not @lists(box.setting) { return box.typing(:described(try box.asks)) }
   if @entries.get(box.setting) is some(entry) { return box.typing(entry) }
   if @goals.has(Fact { setting: box.setting, value: empty }) { box.emptying() } else { none }
 }
