@@ -681,3 +681,44 @@ test "a route goes round the boxes that its task doesn't list" with scenarios {
       == CommandResult { stdout }
   })
 }
+
+test "a version has no steps if a box is in the way, or it has none to type in" with scenarios {
+  with_tool(() => {
+    home = """
+      screen "Home"
+        box "Licence" sets licence-key
+        box "Server" sets server
+        button "Apply" saves when licence-key is filled
+      """
+
+    maps: List<Text> = [
+      "version \"Vault 1\"\n{home}",
+      "version \"Vault 2\"\nassume licence-key is filled\nassume server is filled\n{home}",
+      "version \"Vault 3\"\nscreen \"Home\"\nlist \"Server\" sets server\noption \"vault2\" means vault2",
+    ]
+
+    stdout = """
+      # Use the new server
+
+      These steps are for **Vault 2**.
+
+      There are no steps for **Vault 1** and **Vault 3**. Ask the service desk for help.
+
+      Start on the **Home** screen. {typing_advice}
+
+      1. In the **Server** box, type `vault2`.
+      2. Click **Apply**.
+
+      """
+
+    stderr = """
+      helpmaps: move: no steps for "Vault 1": the box for `licence-key` has to be filled, but it has no `asks` and the task doesn't list it
+      helpmaps: move: no steps for "Vault 3": there's no box to type `server` in
+
+      """
+
+    task = "task move \"Use the new server\"\nleave server \"vault2\""
+    expect show_with([maps[0], maps[1], maps[2]], task)
+      == CommandResult { exit_code: 1, stdout, stderr }
+  })
+}

@@ -11,6 +11,7 @@ pub type NoRoute =
   | no_control(Fact)
   | no_box(setting: Text)
   | no_entry(setting: Text)
+  | unlisted_box(needed: Fact)
   | out_of_reach(Fact)
   | admins_only
   | no_order
@@ -25,6 +26,9 @@ pub fn NoRoute.reason(self) -> Text {
     :no_control(goal) => "no control sets `{goal.setting}` to `{goal.value}`"
     :no_box(setting) => "there's no box to type `{setting}` in"
     :no_entry(setting) => "the task doesn't say what to type for `{setting}`"
+    :unlisted_box(needed) if needed.value == empty =>
+      "the box for `{needed.setting}` has to be emptied, but the task doesn't list it"
+    :unlisted_box(needed) => "the box for `{needed.setting}` has to be filled, but it has no `asks` and the task doesn't list it"
     :out_of_reach(goal) => "no control that sets `{goal.setting}` to `{goal.value}` can be reached"
     :admins_only => "every route passes through an administrator's screen"
     :no_order => "no order of steps makes and saves all of its settings (is a way back missing?)"
@@ -63,11 +67,16 @@ pub fn find_route(version: Version, task: Task) -> List<Action> {
   }
 
   steps = propose(version, task) catch reason {
-    if task.audience is :admins or reason is :too_tangled { fail reason }
+    if reason is :too_tangled { fail reason }
+    if box_in_the_way(version, task) is some(needed) { fail NoRoute.unlisted_box(needed) }
+    if task.audience is :admins { fail reason }
 
     // What stops even an administrator is the more useful thing to report, if it can be found.
-    _ = propose(version, Task { ..task, audience: :admins }, is_probe: true) catch for_admins {
-      fail if for_admins is :too_tangled { reason } else { for_admins }
+    as_admin = Task { ..task, audience: :admins }
+    _ = propose(version, as_admin, is_probe: true) catch for_admins {
+      if for_admins is :too_tangled { fail reason }
+      if box_in_the_way(version, as_admin) is some(needed) { fail NoRoute.unlisted_box(needed) }
+      fail for_admins
     }
 
     fail NoRoute.admins_only
@@ -105,6 +114,46 @@ fn why_unmet(version: Version, task: Task, goal: Fact) -> NoRoute {
   has_control =
     has_box or version.screens.any((_, screen) => screen.actions.any(action => action.sets == goal))
   if has_control { :out_of_reach(goal) } else { :no_control(goal) }
+}
+
+// For a task with no route, finds a forbidden change to an unlisted box that would give it one.
+fn box_in_the_way(version: Version, task: Task) -> Fact? {
+  var allowed = Set<Fact>(), suspect: Fact? = none
+  for _, screen in version.screens {
+    for box in screen.boxes {
+      if task.lists(box.setting) { continue }
+      allowed.add(Fact { setting: box.setting, value: empty })
+      if box.asks is none { allowed.add(Fact { setting: box.setting, value: filled }) }
+    }
+  }
+
+  // A route may use a box that it could go round, so each suspect is tried by doing without it.
+  while not allowed.is_empty() {
+    steps = propose(with_buttons_for(allowed, copy version), task, is_probe: true) catch _ { break }
+    clicked = steps.filter(step => not step.is_in_box()).filter_map(step => step.sets)
+    allowed = Set.of(clicked).intersection(allowed)
+    first = allowed.keys().first() else panic("the task has no route without these")
+    _ = allowed.swap_remove(first)
+    suspect = first
+  }
+
+  suspect
+}
+
+// The version as it would be if a button beside each box made any of these changes to it.
+fn with_buttons_for(changes: Set<Fact>, take version: Version) -> Version {
+  for _, edit screen in version.screens {
+    for box in screen.boxes {
+      for value in [filled, empty] {
+        sets = Fact { setting: box.setting, value }
+        if changes.has(sets) {
+          screen.actions.push(Action { ..box.emptying(), gesture: :click, sets })
+        }
+      }
+    }
+  }
+
+  version
 }
 
 // Whether the steps leave this reader with a new value for a setting that the task doesn't list.

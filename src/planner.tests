@@ -234,6 +234,50 @@ test "a shortcut isn't worth typing in an unlisted box, however long the task" {
   expect route_for(screens, "{goals}, macros on").ends_with("+ File More Options Macros+")
 }
 
+const key_is_needed =
+  "the box for `key` has to be filled, but it has no `asks` and the task doesn't list it"
+
+test "a box that would have to be emptied is named, even if it asks for something" {
+  screens = sign_in.replace("sets name", each("sets name", "sets name asks \"any name\""))
+  expect route_for(screens, "guest on")
+    == "the box for `name` has to be emptied, but the task doesn't list it"
+}
+
+test "the box that's named isn't one that a route could go round, however long the task" {
+  count = each(1, 30)
+  screens = """
+    screen "Home"
+      {List.filled_by(count, n => "switch \"S{n}\" sets s{n}").join("\n")}
+      box "Code" sets code
+      button "Quick" opens "Options" when code is filled
+      switch "Expert" sets expert
+      switch "Labs" sets labs when expert is on
+      button "More" opens "Options" when labs is on
+    screen "Options"
+      box "Key" sets key
+      switch "Macros" sets macros
+      button "Apply" saves when key is filled
+    """
+
+  goals = List.filled_by(count, n => "s{n} on").join(",")
+  expect route_for(screens, "{goals}, macros on") == key_is_needed
+  expect not route_for(screens, "{goals}, macros on, missing on").contains("box")
+}
+
+test "a box is named whether an administrator could go round it, or is stopped by it too" {
+  screens = """
+    screen "Home"
+      box "Key" sets key
+      switch "A" sets a when key is filled
+      button "Console" opens "Console"
+    screen "Console" for admins
+      switch "A" sets a
+      switch "B" sets b when key is filled
+    """
+
+  expect route_for(screens, each("a on", "b on")) == key_is_needed
+}
+
 test "nothing but a box takes typing" {
   other = each("", "assume name is filled", `button "Fill" sets name to filled`)
   expect route_for("screen \"Home\"\n{other}", "name?") == "there's no box to type `name` in"
@@ -269,7 +313,7 @@ fn is_true_of(reason: NoRoute, app: App, job: Job) -> Bool {
     })
     :admins_only => app.least_cost(as_admin) is not none
     :no_order => app.least_cost(as_admin) is none and unmet.all(goal => app.has_control_for(goal))
-    :too_tangled | :no_box(_) | :no_entry(_) => false
+    :too_tangled | :no_box(_) | :no_entry(_) | :unlisted_box(_) => false
   }
 }
 
