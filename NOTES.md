@@ -1,7 +1,13 @@
 # Notes
 
 ## Open questions
-None.
+May these two be mended? Both are rare, and the steps still do the task. Either mend would change
+some articles that have no boxes, which the ticket for boxes ruled out.
+- Two settings on a screen can stay out of the task's order, at no gain, where a control waits for a
+  setting on another screen and several steps would have to move at once.
+- Where a long task's route makes one setting several times, putting it in order can leave a step
+  that changes nothing, and two settings out of order. Take `when b is off` on one switch and
+  `when b is on` on another: the route may turn `b` on, and later turn it on again.
 
 ## Rules that must always hold
 1. Every step names a control that I can see at that point, in my version.

@@ -25,7 +25,7 @@ fn read_as(version: Str, markdown: Str) -> List<Text>? {
 
 // The screen that the article tells someone with this version to start on.
 fn start_for(version: Str, markdown: Str) -> Text? {
-  line = try markdown.lines().first_where(line => line.ends_with("leave it and go on."))
+  line = try markdown.lines().first_where(line => line.contains("leave it and go on."))
   sentences = line.split_text(". ").filter(sentence => {
     sentence.starts_with("Start") or sentence.contains("**{version}**")
   })
@@ -87,6 +87,22 @@ test "following the article's text does the task in each version that allows it"
   expect_notes(apps, job, draft)
 }
 
+test "following the article's text does the task in near copies that have boxes" (seed: u64) {
+  var rng = random.new(seed)
+  tree = trees.random_app(edit rng, 4, 3)
+  plain_job = trees.random_job(edit rng, tree, 2)
+  job = mazes.with_box_goals(edit rng, plain_job, tree.values.size)
+  var apps: List<App> = [mazes.with_boxes(edit rng, tree)]
+  for _ in 0..3 { apps.push(trees.next_version(edit rng, apps[0])) }
+  apps.push(mazes.with_boxes(edit rng, tree))
+
+  draft = draft_for(apps, job)
+  expect_best_routes(apps, job, draft)
+  expect_notes(apps, job, draft)
+  expect draft.markdown.contains("go on. Before you type in a box, delete what's in it.\n")
+    == draft.markdown.contains(" box, type ")
+}
+
 // Whether the article lets a reader leave this step out, if they have its setting already.
 fn is_optional(step: Str, markdown: Str) -> Bool {
   some(advice) = markdown.cut_text(" If a ").1 else return false
@@ -101,9 +117,8 @@ test "a reader who leaves out the steps that the article lets them still does th
   seed: u64,
 ) {
   var rng = random.new(seed)
-  for _ in 0..10 {
-    app = mazes.random_app(edit rng)
-    job = mazes.random_job(edit rng)
+  for round in 0..20 {
+    (app, job) = mazes.random_case(edit rng, has_boxes: round % 2 == 1)
     markdown = draft_for([app], job).markdown
     steps = read_as("V0", markdown) else continue
     for one in app.for_each_reader() {

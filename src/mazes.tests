@@ -64,6 +64,72 @@ pub fn random_job(edit rng: Rng) -> Job {
   Job { goals: random_positions(edit rng, 1, 4), is_for_admins: rng.below(3) == 0 }
 }
 
+// An application and a job. With boxes, both are drawn as usual and then given some.
+pub fn random_case(edit rng: Rng, has_boxes: Bool) -> (App, Job) {
+  app = random_app(edit rng)
+  job = random_job(edit rng)
+  if not has_boxes { return (app, job) }
+
+  // A shorter job is likelier to be possible, once boxes can get in its way.
+  shorter = Job { ..job, goals: copy job.goals[..rng.between(1, job.goals.size)] }
+  (with_boxes(edit rng, app), with_box_goals(edit rng, shorter, values.size))
+}
+
+const box_count = 2
+const box_values: List<Value> = [:filled, :empty]
+
+// Adds settings that are filled or empty, and has some controls wait for them. Each has a box or
+// two, or now and then a list.
+pub fn with_boxes(edit rng: Rng, take app: App) -> App {
+  first = app.values.size
+  page_count = app.pages.count(page => page.name != "Unreachable")
+  for setting in first..first + box_count {
+    app.values.push(box_values)
+    if rng.below(3) == 0 { app.assumed.push(random_box_position(edit rng, setting)) }
+
+    is_list = rng.below(8) == 0
+    for number in 0..rng.between(1, 2) {
+      kind: Kind = if is_list {
+        :list(box_values.map(value => ListOption { sets: Position { setting, value } }))
+      } else {
+        :box(setting, rng.below(2) == 0)
+      }
+
+      at = if rng.below(2) == 0 { 0 } else { rng.below(page_count) }
+      app.pages[at].controls.push(Control { label: "B{setting}-{number}", kind })
+    }
+  }
+
+  for edit page in app.pages {
+    for edit control in page.controls {
+      if rng.below(4) > 0 { continue }
+      setting = first + rng.below(box_count)
+      control.shown_when.push(random_box_position(edit rng, setting))
+    }
+  }
+
+  app
+}
+
+// Lists some of the settings that `with_boxes` adds, anywhere among the other goals.
+pub fn with_box_goals(edit rng: Rng, take job: Job, first: Int) -> Job {
+  for setting in first..first + box_count {
+    if rng.below(2) == 0 { continue }
+
+    goal = random_box_position(edit rng, setting)
+    job.goals.insert(rng.below(job.goals.size + 1), goal)
+    if goal.value is :filled and rng.below(8) > 0 {
+      job.typed[setting] = if rng.below(2) == 0 { :exact } else { :asked }
+    }
+  }
+
+  job
+}
+
+fn random_box_position(edit rng: Rng, setting: Int) -> Position {
+  Position { setting, value: if rng.below(4) == 0 { :empty } else { :filled } }
+}
+
 fn random_kind(edit rng: Rng, page_count: Int) -> Kind {
   match rng.below(10) {
     0..=2 => :button(random_effect(edit rng, page_count))

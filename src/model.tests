@@ -1,7 +1,7 @@
 // A slow and obvious model of an application and its readers, which shares no code with the
 // program. It follows every possible reader at once, going forward from the first screen.
 
-pub type Value = on | off | auto
+pub type Value = on | off | auto | filled | empty
 
 pub data Position { setting: Int, value: Value }
 
@@ -17,6 +17,7 @@ pub type Kind =
   | switch(Position)
   | checkbox(Position)
   | list(List<ListOption>)
+  | box(setting: Int, has_asks: Bool)
 
 pub data Control { label: Text, kind: Kind, shown_when: List<Position> = [] }
 
@@ -33,18 +34,29 @@ pub data App {
   assumed: List<Position> = [],
 }
 
+// Whose words say what to type: a `leave` line's, an `ask` line's or a box's own.
+pub type Typing = exact | asked | prompted
+
 pub data Job {
   goals: List<Position>,
+  typed: Map<Int, Typing> = Map(),  // The goals that only typing meets. Their value is `filled`.
+  excused: List<Position> = [],  // Changes to unlisted boxes that are allowed, against the rules.
   is_for_admins: Bool = false,
   spared: List<Int> = [],  // The settings that no step may change, for any reader.
 }
 
 // Something that a reader can do, and the words that an article would give for it.
-data Step { words: Text, shown_when: List<Position>, effect: Effect }
+data Step {
+  words: Text,
+  shown_when: List<Position>,
+  effect: Effect,
+  is_in_box: Bool = false,
+  types: Typing? = none,
+}
 
 // Everyone who follows the same steps is on the same page, but their settings may differ. There's a
 // reader for each way of picking one of every setting's `values`.
-data Readers { page: Int, values: List<List<Value>>, have_unsaved: Bool }
+data Readers { page: Int, values: List<List<Value>>, have_unsaved: Bool, to_type: List<Int> }
 
 fn Position.opposite(self) -> Position {
   Position { ..self, value: if @value is :on { :off } else { :on } }
@@ -68,7 +80,33 @@ fn Control.steps(self) -> List<Step> {
       shown_when: @shown_when + option.shown_when,
       effect: Effect { sets: option.sets },
     })
+    :box(setting, has_asks) => {
+      var steps: List<Step> = [
+        @box_step("Delete any text in the **{@label}** box.", setting, none),
+        @box_step("In the **{@label}** box, type `text_{setting}`.", setting, :exact),
+        @box_step("In the **{@label}** box, type your\\_{setting}.", setting, :asked),
+      ]
+
+      if has_asks {
+        steps.push(@box_step("In the **{@label}** box, type any\\_{@label}.", setting, :prompted))
+      }
+
+      steps
+    }
   }
+}
+
+fn Control.box_step(self, words: Str, setting: Int, types: Typing?) -> Step {
+  sets = Position { setting, value: if types is none { :empty } else { :filled } }
+  Step { ..@step(words, Effect { sets }), is_in_box: true, types }
+}
+
+fn Job.allows(self, step: Step) -> Bool {
+  if not step.is_in_box { return true }
+
+  change = step.effect.sets else panic("a box has a setting")
+  if not @lists(change.setting) { return step.types == :prompted or @excused.has(change) }
+  @goals.has(change) and step.types == @typed.get(change.setting)
 }
 
 fn Control.step(self, words: Str, effect: Effect) -> Step {
@@ -103,17 +141,18 @@ fn App.start(self, job: Job) -> Readers? {
 
   var values = @values
   for position in @assumed { values[position.setting] = [position.value] }
-  Readers { page: 0, values, have_unsaved: false }
+  Readers { page: 0, values, have_unsaved: false, to_type: job.typed.keys() }
 }
 
 // Returns none if any reader can't see the control, would lose a change, or may not go on.
 fn App.press(self, job: Job, before: Readers, step: Step) -> Readers? {
-  if not before.all_have(step.shown_when) { return none }
+  if not before.all_have(step.shown_when) or not job.allows(step) { return none }
 
   var after = before
   if step.effect.sets is some(change) {
     if job.spared.has(change.setting) and not before.all_have([change]) { return none }
     after.values[change.setting] = [change.value]
+    if step.types is not none { after.to_type.retain(setting => setting != change.setting) }
     if @pages[before.page].needs_saving() { after.have_unsaved = true }
   }
 
@@ -129,7 +168,7 @@ fn App.press(self, job: Job, before: Readers, step: Step) -> Readers? {
 }
 
 fn Job.is_done(self, readers: Readers) -> Bool {
-  readers.all_have(@goals) and not readers.have_unsaved
+  readers.all_have(@goals) and readers.to_type.is_empty() and not readers.have_unsaved
 }
 
 pub fn Job.lists(self, setting: Int) -> Bool { @goals.any(goal => goal.setting == setting) }
@@ -162,7 +201,8 @@ pub fn App.walk(self, job: Job, route: [Text]) -> Walk? {
   for number, words in route {
     step = try @pages[readers.page].steps().first_where(step => step.words == words)
     walk.steps.push((readers.page, words))
-    if step.effect.sets is some(position) and not readers.all_have([position]) {
+    if step.effect.sets is some(position)
+        and (not readers.all_have([position]) or readers.to_type.has(position.setting)) {
       walk.changes.push(Change { step: number, page: readers.page, position })
     } else if step.effect.opens is none and not step.effect.saves {
       walk.idle_steps += 1
@@ -263,6 +303,38 @@ pub fn App.needless_changes(self, job: Job, route: [Text]) -> List<Int> {
 
 pub fn App.has_control_for(self, goal: Position) -> Bool {
   @pages.any(page => page.controls.any(control => control.can_set(goal)))
+}
+
+pub fn App.has_box_for(self, setting: Int) -> Bool {
+  @pages.any(page => page.controls.any(control => control.kind is :box(its, _) and its == setting))
+}
+
+// The changes to unlisted boxes that a route would be able to make if the rules didn't forbid them.
+pub fn App.forbidden_changes(self, job: Job) -> List<Position> {
+  var changes = Set<Position>()
+  for control in @pages.flat_map(page => page.controls) {
+    if control.kind is :box(setting, has_asks) and not job.lists(setting) {
+      changes.add(Position { setting, value: :empty })
+      if not has_asks { changes.add(Position { setting, value: :filled }) }
+    }
+  }
+
+  changes.keys()
+}
+
+// Those that turn the job from impossible to possible, by themselves or on top of some of the
+// others.
+pub fn App.changes_in_the_way(self, job: Job) -> List<Position> {
+  forbidden = @forbidden_changes(job)
+  var choices: List<List<Position>> = [[]]
+  for change in forbidden {
+    choices = choices.flat_map(choice => [choice, choice + [change]])
+  }
+
+  enough = choices.filter(excused => @least_cost(Job { ..job, excused }) is not none)
+  forbidden.filter(change => {
+    enough.any(choice => not enough.has(choice.filter(other => other != change)))
+  })
 }
 
 // Whether any steps bring all of the job's readers to where they can see such a control.

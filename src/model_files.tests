@@ -15,8 +15,16 @@ pub fn map_text(app: App, version: Str) -> Text {
 }
 
 pub fn task_text(job: Job) -> Text {
-  goals = job.goals.map(goal => "leave {fact(goal, "")}\n").join("")
+  goals = job.goals.map(goal => "{goal_line(job, goal)}\n").join("")
   "task job \"Job\"{audience(job.is_for_admins)}\n{goals}"
+}
+
+fn goal_line(job: Job, goal: Position) -> Text {
+  match job.typed.get(goal.setting) {
+    none => "leave {fact(goal, "")}"
+    some(:exact) => "leave s{goal.setting} \"text_{goal.setting}\""
+    some(_) => "ask s{goal.setting} \"your_{goal.setting}\""
+  }
 }
 
 fn control_text(app: App, control: Control) -> Text {
@@ -28,6 +36,8 @@ fn control_text(app: App, control: Control) -> Text {
     :tab(effect) => "tab {label}{effect_clauses(app, effect)}{when}"
     :switch(on) => "switch {label} sets {two_positions(on)}{when}"
     :checkbox(on) => "checkbox {label} sets {two_positions(on)}{when}"
+    :box(setting, false) => "box {label} sets s{setting}{when}"
+    :box(setting, true) => "box {label} sets s{setting} asks \"any_{control.label}\"{when}"
     :list(options) => {
       var text = "list {label} sets s{options[0].sets.setting}{when}"
       for option in options {

@@ -131,11 +131,42 @@ test "in a tree of screens, no order of a route's steps is nearer to the task's"
   }
 }
 
+test "nor is any where some of the tree's switches are boxes" (seed: u64) {
+  var rng = random.new(seed)
+  for _ in 0..10 {
+    var app = trees.random_app(edit rng, 3, 7)
+    var job = trees.random_job(edit rng, app, 4)
+    trees.make_boxes(edit rng, edit app, edit job)
+    for steps in both_routes(app, job) {
+      expect not is_bettered(app, job, steps, app.orders_of(job, steps))
+    }
+  }
+}
+
+// As in any other map, it may take several moves at once to get nearer. See NOTES.md.
+test "where boxes reveal controls on any screen, moving a goal's step gets no nearer" (seed: u64) {
+  var rng = random.new(seed)
+  for _ in 0..10 {
+    tree = trees.random_app(edit rng, 2, 4)
+    plain_job = trees.random_job(edit rng, tree, 3)
+    app = mazes.with_boxes(edit rng, tree)
+    job = mazes.with_box_goals(edit rng, plain_job, tree.values.size)
+
+    // A list in place of a box may be set several times, which NOTES.md also asks about.
+    if not app.has_box_for(tree.values.size) or not app.has_box_for(tree.values.size + 1) {
+      continue
+    }
+
+    for steps in both_routes(app, job) {
+      expect not is_bettered(app, job, steps, with_one_goal_moved(app, job, steps))
+    }
+  }
+}
+
 test "in any map, moving a goal's step brings a route no nearer to the task's order" (seed: u64) {
   var rng = random.new(seed)
-  for _ in 0..100 {
-    app = mazes.random_app(edit rng)
-    job = mazes.random_job(edit rng)
+  for round in 0..200 {
+    (app, job) = mazes.random_case(edit rng, has_boxes: round % 2 == 1)
     for steps in both_routes(app, job) {
       expect not is_bettered(app, job, steps, with_one_goal_moved(app, job, steps))
     }

@@ -285,9 +285,8 @@ test "nothing but a box takes typing" {
 
 test "a route works for every reader, is found if there's one, and can't be bettered" (seed: u64) {
   var rng = random.new(seed)
-  for _ in 0..50 {
-    app = mazes.random_app(edit rng)
-    job = mazes.random_job(edit rng)
+  for round in 0..100 {
+    (app, job) = mazes.random_case(edit rng, has_boxes: round % 2 == 1)
     (version, task) = samples.parsed(app, job)
 
     found: List<Action>? = find_route(version, task) catch _ { none }
@@ -303,8 +302,23 @@ test "a route works for every reader, is found if there's one, and can't be bett
 // Whether a reason is true in the model. A goal that's blamed mustn't be one that holds already.
 fn is_true_of(reason: NoRoute, app: App, job: Job) -> Bool {
   as_admin = Job { ..job, is_for_admins: true }
-  unmet = job.goals.filter(goal => not app.assumed.has(goal))
+  unmet = job.goals.filter(goal => not app.assumed.has(goal) or job.typed.has(goal.setting))
+
+  // If only a box stops the route, no other reason will do.
+  in_the_way = app.changes_in_the_way(job)
+  if not in_the_way.is_empty() {
+    return reason is :unlisted_box(fact) and in_the_way.any(change => fact_of(change) == fact)
+  }
+
   app.least_cost(job) is none and match reason {
+    :no_box(name) =>
+      job.typed.any((setting, _) => name == "s{setting}" and not app.has_box_for(setting))
+    :no_entry(name) => unmet.any(goal => {
+      fact_of(goal) == Fact { setting: name, value: "filled" }
+        and app.has_box_for(goal.setting)
+        and not job.typed.has(goal.setting)
+    })
+    :unlisted_box(fact) => app.changes_in_the_way(as_admin).any(change => fact_of(change) == fact)
     :no_control(fact) => unmet.any(goal => fact_of(goal) == fact and not app.has_control_for(goal))
     :out_of_reach(fact) => unmet.any(goal => {
       fact_of(goal) == fact
@@ -313,16 +327,41 @@ fn is_true_of(reason: NoRoute, app: App, job: Job) -> Bool {
     })
     :admins_only => app.least_cost(as_admin) is not none
     :no_order => app.least_cost(as_admin) is none and unmet.all(goal => app.has_control_for(goal))
-    :too_tangled | :no_box(_) | :no_entry(_) | :unlisted_box(_) => false
+    :too_tangled => false
   }
 }
 
 test "the reason given for having no route is true" (seed: u64) {
   var rng = random.new(seed)
-  for _ in 0..50 {
-    app = mazes.random_app(edit rng)
-    job = mazes.random_job(edit rng)
+  for round in 0..100 {
+    (app, job) = mazes.random_case(edit rng, has_boxes: round % 2 == 1)
     (version, task) = samples.parsed(app, job)
     _ = find_route(version, task) catch reason { expect is_true_of(reason, app, job) }
   }
+}
+
+test "the drawn cases have every kind of step in a box, and every way for a box to stop a route" {
+  var rng = random.new(1), outcomes = List<Text>()
+  for _ in 0..2000 {
+    (app, job) = mazes.random_case(edit rng, has_boxes: true)
+    (version, task) = samples.parsed(app, job)
+    steps = find_route(version, task) catch reason {
+      outcomes.push(reason.reason())
+      continue
+    }
+
+    outcomes.extend(steps.map(step => wording.step(step)))
+  }
+
+  kind = each(
+    "type `",
+    "type your",
+    "type any",
+    "Delete",
+    "be filled",
+    "be emptied",
+    "no box",
+    "what to type",
+  )
+  expect outcomes.count(text => text.contains(kind)) >= 10
 }

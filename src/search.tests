@@ -2,17 +2,24 @@ import random
 import ./mazes
 import ./model { App, Cost, Job }
 import ./samples { task_of, version_of }
+import ./screens { Version }
+import ./task_list { Task }
 import ./trees
 import ./wording
 
+// The planner doesn't search a version that lacks a box to type in.
+fn puzzle_of(version: Version, task: Task) -> Puzzle? {
+  if task.entries.any((setting, _) => not version.has_box_for(setting)) { return none }
+  moves.puzzle_for(version, task)
+}
+
 test "the greedy search finds a working route whenever there's one" (seed: u64) {
   var rng = random.new(seed)
-  for _ in 0..50 {
-    app = mazes.random_app(edit rng)
-    job = mazes.random_job(edit rng)
+  for round in 0..100 {
+    (app, job) = mazes.random_case(edit rng, has_boxes: round % 2 == 1)
     (version, task) = samples.parsed(app, job)
 
-    puzzle = moves.puzzle_for(version, task) else continue
+    puzzle = puzzle_of(version, task) else continue
     answer = search(puzzle, Reach(puzzle), :greedy, 1_000_000_000)
     if answer is :found(route) {
       expect app.walk(job, route.steps.map(step => wording.step(step)))?.idle_steps == 0
@@ -42,7 +49,7 @@ test "the greedy search doesn't make a setting that an earlier step has made" {
 // The words of the route that a search finds, if it finds one.
 fn route_by(strategy: Strategy, app: App, job: Job) -> List<Text>? {
   (version, task) = samples.parsed(app, job)
-  puzzle = try moves.puzzle_for(version, task)
+  puzzle = try puzzle_of(version, task)
   :found(route) = search(puzzle, Reach(puzzle), strategy, 1_000_000_000) else return none
   route.steps.map(step => wording.step(step))
 }
@@ -79,9 +86,8 @@ test "the greedy search changes no other setting if the job can be done without"
 
 test "in any map, a greedy route needs each other setting that it changes" (seed: u64) {
   var rng = random.new(seed)
-  for _ in 0..50 {
-    app = mazes.random_app(edit rng)
-    job = mazes.random_job(edit rng)
+  for round in 0..100 {
+    (app, job) = mazes.random_case(edit rng, has_boxes: round % 2 == 1)
     if route_by(:greedy, app, job) is some(route) { expect app.needless_changes(job, route) == [] }
   }
 }

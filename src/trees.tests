@@ -165,3 +165,31 @@ pub fn with_tolls(edit rng: Rng, app: App) -> App {
 
   tolled
 }
+
+// Turns most switches into boxes, which reveal the same controls once they're filled.
+pub fn make_boxes(edit rng: Rng, edit app: App, edit job: Job) {
+  var boxes = Set<Int>()
+  for edit page in app.pages {
+    for edit control in page.controls {
+      for edit condition in control.shown_when {
+        if boxes.has(condition.setting) { condition.value = :filled }
+      }
+
+      if control.kind is :switch(on) and rng.below(4) > 0 {
+        boxes.add(on.setting)
+        control.kind = :box(on.setting, true)
+      }
+    }
+  }
+
+  for setting in boxes {
+    app.values[setting] = [:filled, :empty]
+    if rng.below(2) == 0 { app.assumed.push(Position { setting, value: :filled }) }
+  }
+
+  for edit goal in job.goals {
+    if not boxes.has(goal.setting) { continue }
+    goal.value = if goal.value is :on { :filled } else { :empty }
+    if goal.value is :filled { job.typed[goal.setting] = :exact }
+  }
+}
