@@ -109,7 +109,37 @@ changes: no route does the task while changing only the rest of them, or fewer.
 million units of work, which takes a few seconds and covers about 5 million partial routes at most.
 If one does, the route in hand stands, with its note, and the remaining settings are still tried.
 That can happen on a map that's built like a puzzle, or on one with hundreds of screens whose Back
-buttons change settings, where a task of 100 settings can take a minute.
+buttons change settings or wait for boxes, where a task of 100 settings can take a minute.
+
+## Text boxes
+See the task `mail-account` in example/.
+
+    screen "Account"
+      box "Server" sets server
+      box "Password" sets password asks "your password"
+      button "Connect" saves when password is filled
+
+A box has to be visible, and its change saved, just as for a switch. To `when` and `assume`, its
+setting is `filled` or `empty`, and typing anything makes it filled. It's a mistake to test or
+assume any other value, or to have another kind of control in that map set it. A route types in just
+one of the boxes that share a setting, so **give "Password" and "Confirm password" a setting each.**
+
+| A task's line | Its step |
+|-|-|
+| `leave server "imap.example.org"` | ``In the **Server** box, type `imap.example.org`.`` |
+| `ask mobile "your mobile number"` | `In the **Mobile** box, type your mobile number.` |
+| `leave proxy empty` | `Delete any text in the **Proxy** box.` |
+
+- **Exact text is published in the article, so it mustn't be a secret.** Use `ask` for a password.
+- Exact text is shown as code, character for character, with `""` for a quote. It's never tidied as
+  a label is, so two spaces in a row, one at either end or a hidden character is a mistake.
+- An `ask` line counts as a `leave` line, and its words are plain text.
+- Only typing meets the first two lines, even if the box is assumed to be filled, so a version with
+  no such box has no steps. `empty` is an ordinary value, which an `assume` line or a list can meet.
+- A route gives a listed box only what the task says. It types in an unlisted box only if that has
+  `asks`, which is a change to another setting, and it never empties one. If only that stops a
+  route, you're told the setting of a box that's in the way.
+- An article whose steps type tells readers to delete what's in a box first.
 
 ## How far to trust it
 All of this is about the application as the maps describe it. The proofs start once the files have
@@ -119,7 +149,10 @@ been read.
 whatever their settings were, provided that they fit the map's `assume` lines:
 - Each step's control is on the screen that they're looking at, and is visible.
 - A route for ordinary staff never starts on, passes through or ends on an administrator's screen.
-- The task's settings end up as listed.
+- The task's settings end up as listed. A box that it gives text or words for is typed in with
+  those.
+- A listed box gets only what the task says. An unlisted box is never emptied, and gets only the
+  words that it `asks` for.
 - A change in a dialog is saved by a control of that dialog, before the reader leaves it or the
   steps end. Any other change is saved if its own screen has a control that `saves`.
 
@@ -132,17 +165,21 @@ only their version's name.
 - Following the numbered list gives them their own version's checked route, word for word and in
   order. Just one passage in each branch names them, and the numbers and indents are right.
 - Each step has its control's label in bold, and any option's, just as the map gives them.
+- A step that types ends with its text and a full stop. Exact text is one span of code, which reads
+  as that text, character for character, and closes just where the text ends. Other words are
+  escaped.
 - The sentences on where to start send each version to the one screen that's given for it. That
   this is the map's first screen, and that the sentences get into the article, is only tested.
 
 These proofs leave out the title, the intro and the line for administrators. An intro is your own
-Markdown, so it could contradict the steps. They use our own account of Markdown's lists and bold
-text, which no test compares with a real renderer.
+Markdown, so it could contradict the steps. They use our own account of Markdown's lists, code and
+bold text, which no test compares with a real renderer.
 
 **Also proved.**
 - You get a note for every other setting that an article's steps leave changed, and a reason for
   each version that has no route and isn't skipped. If that reason is that no control makes a
-  setting, it's true. Wording and printing these is only tested. They aren't in the article.
+  setting, or that there's no box to type in, it's true. Wording and printing these is only tested.
+  They aren't in the article.
 - `show` prints no article but the one asked for. A `write` that finishes hands every task's
   article, unaltered and under that task's id, to the function that saves it.
 - `write` prints the name of an article that it finds new or changed before it saves it. Reading
@@ -150,15 +187,16 @@ text, which no test compares with a real renderer.
 - `show` and a dry run change no file.
 
 **Only tested, against a model that tries everything.** It draws small maps with every kind of
-control, with and without dialogs, and sets of versions that are unrelated or near copies, and
-follows the articles' text.
+control, with and without dialogs and boxes, and sets of versions that are unrelated or near copies,
+and follows the articles' text.
 - The files are read rightly, and a step's verb, such as "Turn on", is the right one.
 - A route is found when there is one, and it's the best, unless the greedy search was needed. Even
   then, it needs each other setting that it changes, within the limit above.
 - A reader who leaves out a switch, checkbox or list that's already right still does the task.
-- The other reasons for having no route are true.
-- Settings on one screen are made in the task's order. In a tree of screens, that's compared with
-  every order of the route's steps, and in other maps, with every move of one setting's step.
+- The other reasons for having no route are true, and a box that's named is in the way.
+- Settings on one screen are made in the task's order. In a tree of screens whose controls wait only
+  for their neighbors, that's compared with every order of the route's steps, and in other maps,
+  with every move of one setting's step. NOTES.md has two rare cases where it falls short.
 
 **Only tested, on a fixed sample.** A task with many settings gets a greedy search, whose routes may
 not be the best. The tests fail if these figures grow, but other maps can do worse: trees like
@@ -167,11 +205,12 @@ these have reached 1.38 times the best, and a task that puts back 30 other setti
 | Maps | Length of all routes | Worst route | Avoidable changes to other settings |
 |-|-|-|-|
 | 500 trees of 25 screens, with tasks of 12 settings | 1.09 times the best | 1.28 times | none, tested on other such trees |
-| 1,000 small tangled maps, without dialogs | 1.03 times the best | 2.34 times | 4 in all |
+| 1,000 small tangled maps, without dialogs or boxes | 1.03 times the best | 2.34 times | 4 in all |
 
 Changes are counted in steps there, and against the best route, which may change different settings.
 
 **Only tested, in other ways.** That a faulty map is refused, such as one in which two controls on a
 screen would get the same words, or a dialog that nothing saves. That no intro, title or label can
-begin HTML or a code fence. That versions which agree are merged. The exit codes, and that a crash
-leaves each article whole.
+begin HTML or a code fence. That exact text gets from its file to the article unchanged, or is
+refused, and that nothing earlier in its step opens a span of code. That versions which agree are
+merged. The exit codes, and that a crash leaves each article whole.

@@ -13,3 +13,8 @@ task dark-theme "Use the dark theme"
 
 task audit-log "Turn on the audit log" for admins
   leave audit on
+
+task mail-account "Set up your mail account"
+  ask address "your work address"
+  leave server "imap.example.org"
+  leave proxy empty

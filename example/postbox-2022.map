@@ -6,6 +6,7 @@ screen "Inbox"
 
 screen "Tools menu"
   button "Options" opens "Options"
+  button "Account" opens "Account"
   button "Server console" opens "Server console"
 
 screen "Options"
@@ -15,6 +16,13 @@ screen "Options"
   checkbox "Play sounds" sets sounds
   button "Cancel" opens "Inbox"
   button "OK" saves opens "Inbox"
+
+screen "Account"
+  box "Email" sets address
+  box "Mail server" sets server
+  box "Proxy" sets proxy
+  button "Cancel" opens "Inbox"
+  button "Connect" saves opens "Inbox"
 
 screen "Server console" for admins
   switch "Audit log" sets audit

@@ -3,6 +3,7 @@ version "Postbox 2024"
 screen "Inbox"
   button "New message"
   button "Settings" opens "General"
+  button "Account" opens "Account"
   button "Admin center" opens "Admin center"
 
 screen "General"
@@ -18,6 +19,13 @@ screen "Mail"
   checkbox "Only to my contacts" sets contacts_only when auto_reply is on
   switch "Show previews" sets previews
   button "Save" saves
+
+screen "Account"
+  box "Email" sets address
+  box "Server" sets server
+  box "Proxy" sets proxy
+  button "Cancel" opens "Inbox"
+  button "Connect" saves opens "Inbox"
 
 screen "Admin center" for admins
   switch "Audit log" sets audit

@@ -3,6 +3,7 @@ version "Postbox 2026"
 screen "Inbox"
   button "New message"
   button "Settings" opens "General"
+  button "Account" opens "Account"
   button "Admin center" opens "Admin center"
 
 screen "General"
@@ -24,6 +25,14 @@ screen "Mail"
   checkbox "Only to my contacts" sets contacts_only when auto_reply is on
   switch "Show previews" sets previews
   button "Save" saves
+
+screen "Account"
+  box "Email" sets address
+  box "Server" sets server
+  box "Proxy" sets proxy
+  box "Password" sets password asks "your password"
+  button "Cancel" opens "Inbox"
+  button "Connect" saves opens "Inbox" when password is filled
 
 screen "Admin center" for admins
   switch "Audit log" sets audit
