@@ -48,6 +48,8 @@ some articles that have no boxes, which the ticket for boxes ruled out.
   can meet it, and otherwise the version has no steps, even if the box has `asks`.
 - If an unlisted box stops a route, the author hears of that box, even if an administrator could go
   round it. Where there are several, the one that's named is one that the route can't do without.
+  Finding it takes more searches. If one gives up, the author gets the usual reason or the last box
+  that was suspected.
 - Only the first mistake in the files is reported, with its file and line.
 - A map is refused if two controls on a screen would get the same words, if a `when` tests a value
   that nothing in the map sets or assumes, or if a switch's setting has a third value.
