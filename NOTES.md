@@ -1,13 +1,7 @@
 # Notes
 
 ## Open questions
-May these two be mended? Both are rare, and the steps still do the task. Either mend would change
-some articles that have no boxes, which the ticket for boxes ruled out.
-- Two settings on a screen can stay out of the task's order, at no gain, where a control waits for a
-  setting on another screen and several steps would have to move at once.
-- Where a long task's route makes one setting several times, putting it in order can leave a step
-  that changes nothing, and two settings out of order. Take `when b is off` on one switch and
-  `when b is on` on another: the route may turn `b` on, and later turn it on again.
+None.
 
 ## Rules that must always hold
 1. Every step names a control that I can see at that point, in my version.
@@ -24,6 +18,8 @@ some articles that have no boxes, which the ticket for boxes ruled out.
    hide or alter any other part of the article.
 8. I'm never told to type in a box that neither the task nor the map gives words for, or to empty
    one that the task doesn't list. A box that it lists gets only what it says.
+9. Every step on a control that has a `where` line says where it is, and no other step does.
+10. Adding a `where` line never changes which controls my route uses, or their order.
 
 ## Other rules
 - A route relies on no setting that it hasn't made itself, unless the version's map assumes it.
@@ -36,7 +32,7 @@ some articles that have no boxes, which the ticket for boxes ruled out.
   and so is a subfolder whose name ends in .map or .tasks.
 - Settings on one screen are made in the order that the task lists them, where that costs no steps
   and no changes to other settings. A route's steps are moved for that, but it isn't given other
-  controls, and its trips to other screens stay in their order.
+  controls, and its trips to other screens stay in their order. README.md lists two known limits.
 - A step counts as a change to a setting unless every reader has that value already, even if a later
   step puts it back.
 - A step outside a branch is shared by every version that has steps. Branches don't nest, so inside
@@ -50,6 +46,9 @@ some articles that have no boxes, which the ticket for boxes ruled out.
   round it. Where there are several, the one that's named is one that the route can't do without.
   Finding it takes more searches. If one gives up, the author gets the usual reason or the last box
   that was suspected.
+- A `where` text is part of a step's words, so versions that differ only in it don't share that step.
+- A `where` text that leaves code or a link open could take in the rest of its step, against rules 1
+  and 7. So in a step that has something to close it with, its loose marks get backslashes.
 - Only the first mistake in the files is reported, with its file and line.
 - A map is refused if two controls on a screen would get the same words, if a `when` tests a value
   that nothing in the map sets or assumes, or if a switch's setting has a third value.

@@ -141,6 +141,14 @@ one of the boxes that share a setting, so **give "Password" and "Confirm passwor
   route, you're told the setting of a box that's in the way.
 - An article whose steps type tells readers to delete what's in a box first.
 
+## Known limits
+Both of these are rare, and the steps still do the task.
+- Two settings on a screen can stay out of the task's order, at no gain, where a control waits for a
+  setting on another screen and several steps would have to move at once.
+- Where a long task's route makes one setting several times, putting it in order can leave a step
+  that changes nothing, and two settings out of order. Take `when b is off` on one switch and
+  `when b is on` on another: the route may turn `b` on, and later turn it on again.
+
 ## How far to trust it
 All of this is about the application as the maps describe it. The proofs start once the files have
 been read.
@@ -196,7 +204,7 @@ and follows the articles' text.
 - The other reasons for having no route are true, and a box that's named is in the way.
 - Settings on one screen are made in the task's order. In a tree of screens whose controls wait only
   for their neighbors, that's compared with every order of the route's steps, and in other maps,
-  with every move of one setting's step. NOTES.md has two rare cases where it falls short.
+  with every move of one setting's step. It falls short in the two known limits above.
 
 **Only tested, on a fixed sample.** A task with many settings gets a greedy search, whose routes may
 not be the best. The tests fail if these figures grow, but other maps can do worse: trees like
