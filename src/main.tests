@@ -722,3 +722,245 @@ test "a version has no steps if a box is in the way, or it has none to type in" 
       == CommandResult { exit_code: 1, stdout, stderr }
   })
 }
+
+test "a step says where its control is, if the map does" with scenarios {
+  with_tool(() => {
+    map = """
+      version "Postbox 2024"
+      screen "Inbox"
+        button "New message"
+          where "At the top left"
+        button "Settings" opens "General"
+          where "At the top right"
+      screen "General"
+        switch "Play sounds" sets sounds
+        button "Save" saves
+          # It's below the fold.
+
+          where "At the foot of the page"
+      """
+
+    task = "task quiet \"Turn off sounds\"\nleave sounds off"
+    stdout = """
+      # Turn off sounds
+
+      These steps are for **Postbox 2024**.
+
+      Start on the **Inbox** screen. If a switch, checkbox or list is already as a step says, leave it and go on.
+
+      1. At the top right, click **Settings**.
+      2. Turn off **Play sounds**.
+      3. At the foot of the page, click **Save**.
+
+      """
+
+    expect show_with([map], task) == CommandResult { stdout }
+  })
+}
+
+test "menus, tabs, switches, checkboxes and lists can say where they are" with scenarios {
+  with_tool(() => {
+    map = """
+      version "Postbox 2022"
+      screen "Inbox"
+        menu "Tools" opens "Options"
+          where "Above your messages"
+      screen "Options"
+        tab "View" opens "View"
+          where "On the left"
+      screen "View"
+        switch "Reading pane" sets pane
+          where "Under Layout"
+        checkbox "Hide previews" sets previews to off otherwise on when pane is on
+          where "Just below"
+        list "Theme" sets theme
+          where "Further down"
+          option "Light" means light
+          option "Dark" means dark
+      """
+
+    task = """
+      task reading "Read at night"
+        leave pane on
+        leave previews on
+        leave theme dark
+      """
+
+    stdout = """
+      # Read at night
+
+      These steps are for **Postbox 2022**.
+
+      Start on the **Inbox** screen. If a switch, checkbox or list is already as a step says, leave it and go on.
+
+      1. Above your messages, open the **Tools** menu.
+      2. On the left, select the **View** tab.
+      3. Under Layout, turn on **Reading pane**.
+      4. Just below, clear the **Hide previews** checkbox.
+      5. Further down, in the **Theme** list, choose **Dark**.
+
+      """
+
+    expect show_with([map], task) == CommandResult { stdout }
+  })
+}
+
+test "every kind of step in a box says where the box is" with scenarios {
+  with_tool(() => {
+    map = """
+      version "Postbox 2026"
+      screen "Account"
+        box "Password" sets password asks "your password"
+          where "At the top"
+        box "Email" sets address when password is filled
+          where "Beside your picture"
+        box "Server" sets server when password is filled
+          where "Under Incoming mail"
+        box "Proxy" sets proxy when password is filled
+          where "Under Network"
+        button "Connect" saves
+      """
+
+    task = """
+      task mail "Set up mail"
+        ask address "your work address"
+        leave server "imap.example.org"
+        leave proxy empty
+      """
+
+    stdout = """
+      # Set up mail
+
+      These steps are for **Postbox 2026**.
+
+      Start on the **Account** screen. If a switch, checkbox or list is already as a step says, leave it and go on. Before you type in a box, delete what's in it.
+
+      1. At the top, in the **Password** box, type your password.
+      2. Beside your picture, in the **Email** box, type your work address.
+      3. Under Incoming mail, in the **Server** box, type `imap.example.org`.
+      4. Under Network, delete any text in the **Proxy** box.
+      5. Click **Connect**.
+
+      """
+
+    stderr =
+      "helpmaps: note: mail: the steps for \"Postbox 2026\" also set `password` to `filled`\n"
+    expect show_with([map], task) == CommandResult { stdout, stderr }
+  })
+}
+
+test "a `where` text is tidied Markdown, and versions that agree on it share the step"
+    with scenarios {
+  with_tool(() => {
+    desktop = """
+      version "Desktop"
+      screen "Inbox"
+        menu "Tools" opens "Options"
+      screen "Options"
+        checkbox "Automatic replies" sets auto_reply
+          where "Under **Away**"
+        button "Save" saves
+          where "Below the `Ctrl+S` tip  "
+      """
+
+    web = """
+      version "Web"
+      screen "Inbox"
+        button "Settings" opens "Options"
+          where "In the [toolbar](toolbar.md),   next to ![the bell](bell.png)"
+      screen "Options"
+        checkbox "Automatic replies" sets auto_reply
+          where "Under **Away**"
+        button "Save" saves
+          where "Below the `Ctrl+S` tip"
+      """
+
+    task = "task away \"Say that you are away\"\nleave auto_reply on"
+    stdout = """
+      # Say that you are away
+
+      These steps are for **Desktop** and **Web**.
+
+      Start on the **Inbox** screen. If a switch, checkbox or list is already as a step says, leave it and go on.
+
+      1. Follow the steps for your version.
+         - In **Desktop**:
+           1. Open the **Tools** menu.
+         - In **Web**:
+           1. In the [toolbar](toolbar.md), next to ![the bell](bell.png), click **Settings**.
+      2. Under **Away**, select the **Automatic replies** checkbox.
+      3. Below the `Ctrl+S` tip, click **Save**.
+
+      """
+
+    expect show_with([desktop, web], task) == CommandResult { stdout }
+  })
+}
+
+test "a `where` line can't follow a `screen` line" with scenarios {
+  with_tool(() => {
+    map = """
+      version "Postbox 2024"
+      screen "Inbox"
+        button "Settings" opens "General"
+      screen "General"
+        where "At the top right"
+        switch "Night colors" sets theme to dark otherwise light
+      """
+
+    task = "task dark \"Use the dark theme\"\nleave theme dark"
+    expect show_with([map], task)
+      == refusal("0.map:5: `where` has to come directly after a control's line")
+  })
+}
+
+test "a list's `where` line can't follow its options" with scenarios {
+  with_tool(() => {
+    map = """
+      version "Postbox 2024"
+      screen "General"
+        list "Theme" sets theme
+          option "Light" means light
+          option "Dark" means dark
+          where "At the top right"
+      """
+
+    task = "task dark \"Use the dark theme\"\nleave theme dark"
+    expect show_with([map], task)
+      == refusal("0.map:6: `where` has to come directly after a control's line")
+  })
+}
+
+test "a control can't have two `where` lines" with scenarios {
+  with_tool(() => {
+    map = """
+      version "Postbox 2024"
+      screen "General"
+        switch "Night colors" sets theme to dark otherwise light
+          where "At the top right"
+          where "Under Colors"
+      """
+
+    task = "task dark \"Use the dark theme\"\nleave theme dark"
+    expect show_with([map], task)
+      == refusal("0.map:5: `where` has to come directly after a control's line")
+  })
+}
+
+test "a `where` text can't hold what an intro can't" with scenarios {
+  with_tool(() => {
+    map = """
+      version "Postbox 2024"
+      screen "General"
+        button "Help"
+          where "At the top right"
+        switch "Night colors" sets theme to dark otherwise light
+          where "Next to the < arrow"
+      """
+
+    task = "task dark \"Use the dark theme\"\nleave theme dark"
+    expect show_with([map], task) == refusal(
+      "0.map:6: a `where` line can't hold `<` (write `&lt;`), or three backticks or tildes in a row"
+    )
+  })
+}

@@ -4,14 +4,25 @@ import ./source { Line, Mistake }
 import ./wording
 
 // A `list` line, whose options are on the lines that follow it.
-data Choice { line: Int, label: Text, setting: Text, conditions: List<Fact>, has_options: Bool }
+data Choice {
+  line: Int,
+  label: Text,
+  setting: Text,
+  location: Text? = none,
+  conditions: List<Fact>,
+  has_options: Bool,
+}
+
+// What a control's line made: the screen's last few actions, its last box, or the open list.
+type Control = actions(count: Size) | box | list
 
 type Parser {
   screens: Map<Text, Screen> = Map(),
   assumed: Map<Text, Text> = Map(),
   screen_name: Text? = none,    // The screen that controls are being added to.
-  wordings: Set<Text> = Set(),  // The steps that this screen's controls give so far.
+  wordings: Set<Text> = Set(),  // The instructions that this screen's controls give so far.
   choice: Choice? = none,
+  just_read: Control? = none,  // The control on the line before, if there was one.
   // What lines refer to, with their numbers. A later line may be the one that defines it.
   opened: List<(Int, Text)> = [],
   tested: List<(Int, Fact)> = [],
@@ -43,6 +54,8 @@ pub fn parse(text: Str) -> Version {
 }
 
 fn Parser.read_line(edit self, edit line: Line) {
+  previous = @just_read.take()
+  if line.accept("where") { return @read_location(edit line, previous) }
   if line.accept("option") { return @read_option(edit line) }
 
   @end_list()
@@ -65,7 +78,9 @@ fn Parser.read_line(edit self, edit line: Line) {
   } else if line.accept("box") {
     @read_box(edit line)
   } else {
-    fail line.expected("screen, assume, button, menu, tab, switch, checkbox, list, option or box")
+    fail line.expected(
+      "screen, assume, button, menu, tab, switch, checkbox, list, option, box or where"
+    )
   }
 }
 
@@ -112,6 +127,7 @@ fn Parser.read_button(edit self, edit line: Line, gesture: Gesture) {
 
   action.conditions = @read_conditions(edit line)
   @add(line, action)
+  @just_read = :actions(1)
 }
 
 // switch "LABEL" sets SETTING [to VALUE otherwise VALUE] [when …]
@@ -132,6 +148,7 @@ fn Parser.read_switch(edit self, edit line: Line, on_gesture: Gesture, off_gestu
   conditions = @read_conditions(edit line)
   @add(line, Action { label, gesture: on_gesture, conditions, sets: on })
   @add(line, Action { label, gesture: off_gesture, conditions, sets: off })
+  @just_read = :actions(2)
 }
 
 // list "LABEL" sets SETTING [when …]
@@ -142,6 +159,7 @@ fn Parser.read_list(edit self, edit line: Line) {
   @unfit_for_box.push((line.number, setting))
   conditions = @read_conditions(edit line)
   @choice = Choice { line: line.number, label, setting, conditions, has_options: false }
+  @just_read = :list
 }
 
 // option "LABEL" means VALUE [when …]
@@ -151,7 +169,7 @@ fn Parser.read_option(edit self, edit line: Line) {
   line.keyword("means")
   sets = Fact { setting: choice.setting, value: line.name("a value") }
   conditions = choice.conditions + @read_conditions(edit line)
-  @add(line, Action { label: choice.label, gesture, conditions, sets })
+  @add(line, Action { label: choice.label, gesture, location: choice.location, conditions, sets })
   choice.has_options = true
   @choice = choice
 }
@@ -170,6 +188,27 @@ fn Parser.read_box(edit self, edit line: Line) {
   if line.accept("asks") { box.asks = line.quoted("words for what to type") }
   box.conditions = @read_conditions(edit line)
   @screen_for(line, box.emptying()).boxes.push(box)
+  @just_read = :box
+}
+
+// where "MARKDOWN"
+fn Parser.read_location(edit self, edit line: Line, previous: Control?) {
+  control = previous else fail line.mistake("`where` has to come directly after a control's line")
+  location = line.markdown("the control's place", "a `where` line")
+  match control {
+    :actions(count) => {
+      edit actions = @screen(line).actions
+      for at in actions.size - count..actions.size { actions[at].location = location }
+    }
+    :box => {
+      edit box = @screen(line).boxes.last() else panic("read_box added the box")
+      box.location = location
+    }
+    :list => {
+      edit choice = @choice else panic("read_list opened the list")
+      choice.location = location
+    }
+  }
 }
 
 // [when SETTING is VALUE [and SETTING is VALUE]…]
@@ -206,13 +245,17 @@ fn Parser.add(edit self, line: Line, action: Action) {
   screen.actions.push(action)
 }
 
-// The screen that a new control goes on, once its step's words are known to be its own.
+// The screen that a new control goes on, once its instruction is known to be its own.
 fn Parser.screen_for(edit self, line: Line, action: Action) -> edit Screen fails Mistake {
-  name = @screen_name else fail line.mistake("a control has to follow a `screen` line")
-  if not @wordings.add(wording.step(action)) {
+  if not @wordings.add(wording.instruction(action)) {
     fail line.mistake("a reader couldn't tell this from the other \"{action.label}\" on the screen")
   }
 
+  @screen(line)
+}
+
+fn Parser.screen(edit self, line: Line) -> edit Screen fails Mistake {
+  name = @screen_name else fail line.mistake("a control has to follow a `screen` line")
   @screens.get(name) else panic("read_screen added the screen")
 }
 

@@ -141,3 +141,80 @@ test "two boxes on a screen need different labels" {
   expect mistake_on_screen("box \"B\" sets s\nbutton \"B\"\nbox \"B\" sets t")
     == `5: a reader couldn't tell this from the other "B" on the screen`
 }
+
+test "a `where` line goes with every action of the control before it, and with no other" {
+  map = """
+    version "1"
+    screen "A"
+      button "Help"
+      switch "Sounds" sets sounds
+        where "On the left"
+      list "Theme" sets theme
+        where "On the right"
+        option "Light" means light
+        option "Dark" means dark
+      list "Size" sets size
+        option "Large" means large
+      box "Name" sets name
+      box "Phone" sets phone
+        where "Below"
+    """
+
+  screen = screen_of(parse(map), "A")
+  expect screen.actions.map(action => wording.step(action)) == [
+    "Click **Help**.",
+    "On the left, turn on **Sounds**.",
+    "On the left, turn off **Sounds**.",
+    "On the right, in the **Theme** list, choose **Light**.",
+    "On the right, in the **Theme** list, choose **Dark**.",
+    "In the **Size** list, choose **Large**.",
+  ]
+
+  expect screen.boxes.map(box => wording.step(box.emptying()))
+    == ["Delete any text in the **Name** box.", "Below, delete any text in the **Phone** box."]
+}
+
+test "a `where` line is refused after anything but a control's line" {
+  before = each(
+    "button \"B\"\nscreen \"C\"",
+    "button \"B\"\nassume s is on",
+    "button \"B\"\nwhere \"Here\"",
+    "box \"B\" sets s\nwhere \"Here\"",
+    "list \"L\" sets s\nwhere \"Here\"",
+    "list \"L\" sets s\noption \"O\" means o",
+  )
+
+  message = "`where` has to come directly after a control's line"
+  expect mistake_on_screen("{before}\nwhere \"There\"") == "5: {message}"
+  expect mistake_in("version \"1\"\nwhere \"There\"") == "2: {message}"
+}
+
+test "a `where` line is one quoted text, and is refused for whatever an intro is" {
+  rest = each(
+    "",
+    "Here",
+    `""`,
+    `"Here" when s is on`,
+    `"1 < 2"`,
+    `"a ~~~"`,
+    "\"`\u{200b}``\"",
+    "\"a\u{202e}b\"",
+  )
+
+  expect mistake_on_screen("switch \"S\" sets s\nwhere {rest}").starts_with("4: ")
+}
+
+test "a `where` line neither tells two controls apart nor stands in for a list's options" {
+  (control, line) = each(
+    (`button "B"`, 5),
+    (`checkbox "B" sets s`, 5),
+    (`box "B" sets s`, 5),
+    (`list "B" sets s`, 8),
+  )
+
+  options = if control.starts_with("list") { "\noption \"O\" means o" } else { "" }
+  expect mistake_on_screen(
+    "{control}\nwhere \"Left\"{options}\n{control}\nwhere \"Right\"{options}"
+  ) == "{line}: a reader couldn't tell this from the other \"B\" on the screen"
+  expect mistake_on_screen("list \"L\" sets s\nwhere \"Left\"") == "3: this list has no options"
+}

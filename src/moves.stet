@@ -168,12 +168,13 @@ fn Numbering.when_already_so(self, move: Move, change: Fact) -> Move {
   }
 }
 
-// Settings are made in the order that the task lists them, and other ties go by wording. The order
-// of a map's lines plays no part, so versions that offer the same choices get the same steps.
+// Settings are made in the order that the task lists them, and other ties go by wording. Neither
+// `where` lines nor the order of a map's lines play a part, so versions that offer the same choices
+// get the same route.
 type Rank = (Int, Text, Text)
 
 fn rank_of(task: Task, screen_name: Str, action: Action) -> Rank {
   position = task.goals.find_where(goal => action.sets == goal)
   later_goals_first = if position is some(at) { -at } else { 1 }
-  (later_goals_first, wording.step(action), screen_name)
+  (later_goals_first, wording.instruction(action), screen_name)
 }

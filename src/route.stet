@@ -53,6 +53,7 @@ spec fn is_unsaved_after(version: Version, steps: [Action]) -> Bool {
 // The step is on this box, and does nothing but fill it or empty it.
 spec fn is_on_box(step: Action, box: TextBox) -> Bool {
   step.label == box.label
+    and step.location == box.location
     and step.conditions == box.conditions
     and step.opens is none
     and not step.saves

@@ -98,3 +98,12 @@ test "an unlisted box may only be given the words that it asks for" {
 
   expect not is_valid(version, task, [step])
 }
+
+test "a step has to give its own control's location" {
+  version = version_of("screen \"Home\"\nbox \"A\" sets a\nwhere \"Up\"\nbutton \"OK\" saves")
+  screen = version.screens.values()[0]
+  (typing, saving) = (screen.boxes[0].typing(:described("your a")), screen.actions[0])
+  expect is_valid(version, task_of("a?"), [typing, saving])
+  expect not is_valid(version, task_of("a?"), [Action { ..typing, location: none }, saving])
+  expect not is_valid(version, task_of("a?"), [typing, Action { ..saving, location: "Up" }])
+}

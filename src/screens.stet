@@ -25,6 +25,7 @@ pub type Gesture =
 pub data Action {
   label: Text,
   gesture: Gesture,
+  location: Text? = none,       // Where to find the control, in Markdown.
   conditions: List<Fact> = [],  // The control is visible only while all of these hold.
   sets: Fact? = none,
   saves: Bool = false,
@@ -39,6 +40,7 @@ pub const empty = "empty"
 pub data TextBox {
   label: Text,
   setting: Text,
+  location: Text? = none,
   asks: Text? = none,  // Words for what to type, if the task doesn't list the setting.
   conditions: List<Fact> = [],
 }
@@ -51,6 +53,7 @@ fn TextBox.action(self, gesture: Gesture, value: Str) -> Action {
   Action {
     label: @label,
     gesture,
+    location: @location,
     conditions: @conditions,
     sets: Fact { setting: @setting, value },
   }

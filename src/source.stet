@@ -113,6 +113,17 @@ pub fn Line.quoted(edit self, what: Str) -> Text {
   text
 }
 
+// Reads a quoted text that's copied into articles. HTML or a code fence could run on past its end,
+// and swallow the steps.
+pub fn Line.markdown(edit self, what: Str, holder: Str) -> Text {
+  text = @quoted(what)
+  if text.has('<') or text.contains("```") or text.contains("~~~") {
+    fail @mistake("{holder} can't hold `<` (write `&lt;`), or three backticks or tildes in a row")
+  }
+
+  text
+}
+
 // Consumes a quoted text that has to be kept character for character, if one comes next.
 pub fn Line.accept_exact(edit self) -> Text? {
   some(:quoted(text, is_as_written)) = @tokens.get(@position) else return none

@@ -60,7 +60,7 @@ fn Task.read_detail(edit self, edit line: Line, version_names: [Text]) {
     setting = @read_new_setting(edit line)
     @add_entry(setting, :described(line.quoted("words for what to type")))
   } else if line.accept("intro") {
-    @intro.push(read_paragraph(edit line))
+    @intro.push(line.markdown("a paragraph", "an intro"))
   } else if line.accept("skip") {
     name = line.quoted("a version's name")
     if not version_names.has(name) { fail line.mistake("there's no version \"{name}\"") }
@@ -81,18 +81,6 @@ fn Task.read_new_setting(self, edit line: Line) -> Text {
 fn Task.add_entry(edit self, setting: Str, entry: Entry) {
   @goals.push(Fact { setting, value: filled })
   @entries[setting] = entry
-}
-
-// HTML or a code fence could run on past the paragraph's end, and swallow the steps.
-fn read_paragraph(edit line: Line) -> Text {
-  text = line.quoted("a paragraph")
-  if text.has('<') or text.contains("```") or text.contains("~~~") {
-    fail line.mistake(
-      "an intro can't hold `<` (write `&lt;`), or three backticks or tildes in a row"
-    )
-  }
-
-  text
 }
 
 pub fn Task.lists(self, setting: Str) -> Bool { @goals.any(goal => goal.setting == setting) }

@@ -5,7 +5,34 @@ import ./reader
 import ./screens { Action, Entry }
 
 pub fn step(action: Action) -> Text {
-  // A step names its control, and any option, just as the map does, and nothing else.
+  require not (action.location else "").has('\n')
+
+  // Rule 9. A step says where its control is if the map does, and is otherwise just the
+  // instruction.
+  claim if action.location is some(location) {
+    result == location + ", " + in_mid_sentence(instruction(action))
+  } else {
+    result == instruction(action)
+  }
+
+  claim not result.has('\n') and not reader.opens_branch(result)
+
+  words = instruction(action)
+  location = action.location else return words
+  "{location}, {words[..1].lower_ascii()}{words[1..]}"
+}
+
+spec fn in_mid_sentence(words: [u8]) -> [u8] {
+  if words.first() is some(first) and first is 'A'..='Z' {
+    [first - 'A' + 'a'] + words[1..]
+  } else {
+    words
+  }
+}
+
+// What to do to a control, without where to find it.
+pub fn instruction(action: Action) -> Text {
+  // It names its control, and any option, just as the map does, and nothing else.
   claim if action.gesture is :choose(option) {
     has_bold(result, [action.label, option])
   } else if action.gesture is :type_in(entry) {
