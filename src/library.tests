@@ -146,6 +146,18 @@ test "following the article's text does the task in versions that are near copie
   expect_notes(apps, job, draft)
 }
 
+test "following the article's text does the task in near copies that differ in `where` lines" (
+  seed: u64,
+) {
+  var rng = random.new(seed)
+  (family, job) = random_family(edit rng)
+  hinted = mazes.with_hints(edit rng, family[0])
+  apps = family + [hinted, trees.next_version(edit rng, hinted), mazes.with_hints(edit rng, hinted)]
+  draft = draft_for(apps, job)
+  expect_best_routes(apps, job, draft)
+  expect_notes(apps, job, draft)
+}
+
 // The outer list of steps, with B for a branch and s for a run of shared steps.
 fn shape_of(markdown: Str) -> Text {
   var shape = ""

@@ -126,6 +126,20 @@ pub fn with_box_goals(edit rng: Rng, take job: Job, first: Int) -> Job {
   job
 }
 
+// These sort before, among and after the words that steps begin with.
+const hints: List<Text> = ["Above", "On the **left**", "Under `Ctrl`", "[Here](a.md)"]
+
+// Gives about half of the controls a `where` line.
+pub fn with_hints(edit rng: Rng, take app: App) -> App {
+  for edit page in app.pages {
+    for edit control in page.controls {
+      if rng.below(2) == 0 { control.hint = hints[rng.below(hints.size)] }
+    }
+  }
+
+  app
+}
+
 fn random_box_position(edit rng: Rng, setting: Int) -> Position {
   Position { setting, value: if rng.below(4) == 0 { :empty } else { :filled } }
 }

@@ -19,7 +19,8 @@ pub type Kind =
   | list(List<ListOption>)
   | box(setting: Int, has_asks: Bool)
 
-pub data Control { label: Text, kind: Kind, shown_when: List<Position> = [] }
+// A `hint` is the text of its `where` line.
+pub data Control { label: Text, kind: Kind, shown_when: List<Position> = [], hint: Text? = none }
 
 pub data Page {
   name: Text,
@@ -76,7 +77,7 @@ fn Control.steps(self) -> List<Step> {
       @step("Clear the **{@label}** checkbox.", Effect { sets: on.opposite() }),
     ]
     :list(options) => options.map(option => Step {
-      words: "In the **{@label}** list, choose **Mode {option.sets.value.name}**.",
+      words: @hinted("In the **{@label}** list, choose **Mode {option.sets.value.name}**."),
       shown_when: @shown_when + option.shown_when,
       effect: Effect { sets: option.sets },
     })
@@ -110,7 +111,13 @@ fn Job.allows(self, step: Step) -> Bool {
 }
 
 fn Control.step(self, words: Str, effect: Effect) -> Step {
-  Step { words, shown_when: @shown_when, effect }
+  Step { words: @hinted(words), shown_when: @shown_when, effect }
+}
+
+fn Control.hinted(self, words: Str) -> Text {
+  hint = @hint else return words
+  (verb, some(rest)) = words.cut(' ') else panic("a step has several words")
+  "{hint}, {verb.lower_ascii()} {rest}"
 }
 
 pub fn Control.can_set(self, position: Position) -> Bool {

@@ -29,17 +29,17 @@ fn goal_line(job: Job, goal: Position) -> Text {
 
 fn control_text(app: App, control: Control) -> Text {
   label = "\"{control.label}\""
-  when = when_clause(control.shown_when)
+  ending = when_clause(control.shown_when) + where_line(control.hint)
   match control.kind {
-    :button(effect) => "button {label}{effect_clauses(app, effect)}{when}"
-    :menu(effect) => "menu {label}{effect_clauses(app, effect)}{when}"
-    :tab(effect) => "tab {label}{effect_clauses(app, effect)}{when}"
-    :switch(on) => "switch {label} sets {two_positions(on)}{when}"
-    :checkbox(on) => "checkbox {label} sets {two_positions(on)}{when}"
-    :box(setting, false) => "box {label} sets s{setting}{when}"
-    :box(setting, true) => "box {label} sets s{setting} asks \"any_{control.label}\"{when}"
+    :button(effect) => "button {label}{effect_clauses(app, effect)}{ending}"
+    :menu(effect) => "menu {label}{effect_clauses(app, effect)}{ending}"
+    :tab(effect) => "tab {label}{effect_clauses(app, effect)}{ending}"
+    :switch(on) => "switch {label} sets {two_positions(on)}{ending}"
+    :checkbox(on) => "checkbox {label} sets {two_positions(on)}{ending}"
+    :box(setting, false) => "box {label} sets s{setting}{ending}"
+    :box(setting, true) => "box {label} sets s{setting} asks \"any_{control.label}\"{ending}"
     :list(options) => {
-      var text = "list {label} sets s{options[0].sets.setting}{when}"
+      var text = "list {label} sets s{options[0].sets.setting}{ending}"
       for option in options {
         value = option.sets.value.name
         text.add("\noption \"Mode {value}\" means {value}{when_clause(option.shown_when)}")
@@ -65,6 +65,10 @@ fn two_positions(on: Position) -> Text {
 fn when_clause(conditions: [Position]) -> Text {
   if conditions.is_empty() { return "" }
   " when {conditions.map(condition => fact(condition, "is")).join(" and ")}"
+}
+
+fn where_line(hint: Text?) -> Text {
+  if hint is some(text) { "\nwhere \"{text}\"" } else { "" }
 }
 
 fn fact(position: Position, joiner: Str) -> Text {

@@ -299,6 +299,28 @@ test "a route works for every reader, is found if there's one, and can't be bett
   }
 }
 
+test "`where` lines change neither a route nor the reason for having none" (seed: u64) {
+  var rng = random.new(seed)
+  for round in 0..100 {
+    (app, job) = mazes.random_case(edit rng, has_boxes: round % 2 == 1)
+    hinted = mazes.with_hints(edit rng, app)
+    (plain_version, task) = samples.parsed(app, job)
+    (version, _) = samples.parsed(hinted, job)
+    plain_steps = find_route(plain_version, task) catch reason {
+      _ = find_route(version, task) catch hinted_reason {
+        expect hinted_reason == reason
+        continue
+      }
+
+      panic("`where` lines gave the task a route")
+    }
+
+    steps = find_route(version, task)
+    expect steps.map(step => Action { ..step, location: none }) == plain_steps
+    expect hinted.follow(job, steps.map(step => wording.step(step))) is not none
+  }
+}
+
 // Whether a reason is true in the model. A goal that's blamed mustn't be one that holds already.
 fn is_true_of(reason: NoRoute, app: App, job: Job) -> Bool {
   as_admin = Job { ..job, is_for_admins: true }
