@@ -276,8 +276,8 @@ fn first_code_in(line: Str) -> (Text, Text)? {
   }
 }
 
-fn article_for_box(label: Str, text: Str) -> Text {
-  map = "version \"V\"\nscreen \"Home\"\nbox \"{label}\" sets s\nbutton \"OK\" saves"
+fn article_for_box(label: Str, text: Str, where_line: Str = "") -> Text {
+  map = "version \"V\"\nscreen \"Home\"\nbox \"{label}\" sets s\n{where_line}\nbutton \"OK\" saves"
   sources = load([
     SourceFile { name: "a.map", kind: :map, text: map },
     SourceFile {
@@ -307,5 +307,22 @@ test "exact text is refused, or reads back as it was and changes nothing else" (
     (before, some(step)) = article_for_box(label, text).cut_text("\n1. ") else panic("it has steps")
     expect before == article_for_box(label, "plain").cut_text("\n1. ").0
     expect first_code_in(step) == (text, ".\n2. Click **OK**.\n")
+  }
+}
+
+test "whatever a `where` text is, it's refused or exact text after it is still code" (seed: u64) {
+  var rng = random.new(seed)
+  for _ in 0..100 {
+    [hint, text] = List.filled_by(2, _ => {
+      List.filled_by(rng.between(1, 5), _ => markup[rng.below(markup.size)]).join("")
+    }) else panic("there are two")
+
+    markdown = article_for_box("A", text, "where \"{hint}\"") catch _ { continue }
+    (_, some(steps)) = markdown.cut_text("\n1. ") else panic("it has steps")
+    expect not can_swallow_later_lines(steps.cut_text(" box, type ").0)
+
+    var last_code = first_code_in(steps) else panic("it has code")
+    while first_code_in(last_code.1) is some(next) { last_code = next }
+    expect last_code == (text, ".\n2. Click **OK**.\n")
   }
 }

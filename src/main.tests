@@ -964,3 +964,23 @@ test "a `where` text can't hold what an intro can't" with scenarios {
     )
   })
 }
+
+test "a stray backtick in a `where` text doesn't spoil the exact text after it" with scenarios {
+  with_tool(() => {
+    map = """
+      version "Files 3"
+      screen "Home"
+        box "Folder" sets folder
+          where "**Under** the ` key"
+        button "OK" saves
+          where "**Under** the ` key"
+      """
+
+    shown = show_with([map], "task share \"Share\"\nleave folder \"*a* <!--\"")
+    expect shown.exit_code == 0 and shown.stdout.ends_with("""
+      1. **Under** the \\` key, in the **Folder** box, type `*a* <!--`.
+      2. **Under** the ` key, click **OK**.
+
+      """)
+  })
+}

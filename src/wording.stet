@@ -1,6 +1,7 @@
 // The words of a step, in Markdown.
 import ./code_span { is_code_for, run_before }
 import ./emphasis { appears_as, has_bold }
+import ./loose_marks
 import ./reader
 import ./screens { Action, Entry }
 
@@ -10,7 +11,10 @@ pub fn step(action: Action) -> Text {
   // Rule 9. A step says where its control is if the map does, and is otherwise just the
   // instruction.
   claim if action.location is some(location) {
-    result == location + ", " + in_mid_sentence(instruction(action))
+    result
+      == loose_marks.escape_before(location, instruction(action))
+        + ", "
+        + in_mid_sentence(instruction(action))
   } else {
     result == instruction(action)
   }
@@ -19,7 +23,7 @@ pub fn step(action: Action) -> Text {
 
   words = instruction(action)
   location = action.location else return words
-  "{location}, {words[..1].lower_ascii()}{words[1..]}"
+  "{loose_marks.escape_before(location, words)}, {words[..1].lower_ascii()}{words[1..]}"
 }
 
 spec fn in_mid_sentence(words: [u8]) -> [u8] {
