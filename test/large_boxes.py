@@ -1,5 +1,8 @@
 #!/usr/bin/env python3
-"""Runs the built program on a large application that's full of boxes, and on a very long text."""
+"""Runs the built program on a large application that's full of boxes, and on a very long text.
+
+Then it gives every control a `where` line, and expects the same routes.
+"""
 import os
 import random
 import re
@@ -8,6 +11,7 @@ import time
 
 SCREENS, BOXES = 300, 8
 LONG_TEXT = "a ``b` *c* <d> " * 50_000 + "`" * 70
+LONG_PLACE = "By `a` and [b](c.md), " * 30_000 + "under **Keys**"
 
 
 def map_text(version, key_box):
@@ -64,3 +68,36 @@ for number, texts in enumerate(tasks):
         f'helpmaps: note: t{number}: the steps for "Asking" also set `key` to `filled`',
     ]
 assert run.stderr.splitlines() == expected, run.stderr
+
+
+def with_where_lines(text):
+    """Gives each control a place of its own, and the key's box a very long one."""
+    lines = []
+    for line in text.splitlines():
+        lines.append(line)
+        if line.startswith('box "Key"'):
+            lines.append(f'where "{LONG_PLACE}"')
+        elif line.startswith(("box", "button")):
+            lines.append(f'where "Near {rng.random()}"')
+    return "\n".join(lines)
+
+
+for version in ("Asking", "Silent"):
+    with open(f"maps/{version}.map") as file:
+        text = with_where_lines(file.read())
+    with open(f"maps/{version}.map", "w") as file:
+        file.write(text)
+
+started = time.time()
+again = subprocess.run([os.environ["PROGRAM"], "write", "maps", "placed"], capture_output=True, text=True)
+print(f"with `where` lines in {time.time() - started:.1f} s")
+assert (again.returncode, again.stderr) == (run.returncode, run.stderr), again.stderr
+
+for number in range(len(tasks)):
+    with open(f"out/t{number}.md") as plain, open(f"placed/t{number}.md") as placed:
+        for before, after in zip(plain, placed, strict=True):
+            step = re.match(r"(\d+\. )(.)(.*)", before, re.DOTALL)
+            if step:
+                place = LONG_PLACE if "**Key**" in before else re.search(r"Near [^,]*", after)[0]
+                before = f"{step[1]}{place}, {step[2].lower()}{step[3]}"
+            assert after == before, f"t{number} has another route"
