@@ -14,7 +14,7 @@ The steps of that first article are:
 
     1. Follow the steps for your version.
        - In **Postbox 2022**:
-         1. Open the **Tools** menu.
+         1. Above your messages, open the **Tools** menu.
          2. Click **Options**.
        - In **Postbox 2024** and **Postbox 2026**:
          1. Click **Settings**.
@@ -141,6 +141,28 @@ one of the boxes that share a setting, so **give "Password" and "Confirm passwor
   route, you're told the setting of a box that's in the way.
 - An article whose steps type tells readers to delete what's in a box first.
 
+## Saying where a control is
+If a control is hard to find, put a `where` line directly after it, as example/postbox-2022.map does.
+
+    button "Settings" opens "General"
+      where "At the top right"
+    list "Theme" sets theme
+      where "Under **Advanced**"          # before the options, and it goes with each of them
+      option "Dark" means dark
+
+Those steps become `At the top right, click **Settings**.` and
+`Under **Advanced**, in the **Theme** list, choose **Dark**.`
+
+- Any button, menu, tab, switch, checkbox, list or box may have one. Blank lines and comments may
+  come between. After any other line, including an `option` or another `where`, it's a mistake.
+- The text is Markdown, and is tidied and refused just as an intro is. So it may have bold text, a
+  link, a picture or short code. Write `\+` or `\>` to begin with such a sign, and `\\` to end with
+  a backslash.
+- If it has a stray backtick or an unfinished link, and the rest of the step could close that, a
+  backslash is added. Readers then see the mark itself, and the step is unharmed.
+- It never changes the route, and can't tell apart two controls that would get the same words.
+- Versions share a step only if they give its control the same text, or none.
+
 ## Known limits
 Both of these are rare, and the steps still do the task.
 - Two settings on a screen can stay out of the task's order, at no gain, where a control waits for a
@@ -172,16 +194,20 @@ only their version's name.
   that there are no steps. It's the last only if the task skips their version or no route was found.
 - Following the numbered list gives them their own version's checked route, word for word and in
   order. Just one passage in each branch names them, and the numbers and indents are right.
-- Each step has its control's label in bold, and any option's, just as the map gives them.
+- A step on a control with a `where` text is that text, a comma, a space, and the usual step with a
+  small first letter. Any other step is just the usual one. Only backslashes in the text can differ,
+  and none do unless it has a backtick or a square bracket.
+- The usual step has its control's label in bold, and any option's, just as the map gives them.
 - A step that types ends with its text and a full stop. Exact text is one span of code, which reads
   as that text, character for character, and closes just where the text ends. Other words are
   escaped.
 - The sentences on where to start send each version to the one screen that's given for it. That
   this is the map's first screen, and that the sentences get into the article, is only tested.
 
-These proofs leave out the title, the intro and the line for administrators. An intro is your own
-Markdown, so it could contradict the steps. They use our own account of Markdown's lists, code and
-bold text, which no test compares with a real renderer.
+These proofs leave out the title, the intro, the line for administrators and how a `where` text is
+displayed. An intro or a `where` text is your own Markdown, so it could contradict the steps. The
+proofs use our own account of Markdown's lists, code and bold text, which no test compares with a
+real renderer.
 
 **Also proved.**
 - You get a note for every other setting that an article's steps leave changed, and a reason for
@@ -195,9 +221,11 @@ bold text, which no test compares with a real renderer.
 - `show` and a dry run change no file.
 
 **Only tested, against a model that tries everything.** It draws small maps with every kind of
-control, with and without dialogs and boxes, and sets of versions that are unrelated or near copies,
-and follows the articles' text.
-- The files are read rightly, and a step's verb, such as "Turn on", is the right one.
+control, with and without dialogs, boxes and `where` lines, and sets of versions that are unrelated
+or near copies, and follows the articles' text.
+- The files are read rightly, including which control a `where` line belongs to, and a step's verb,
+  such as "Turn on", is the right one.
+- Adding `where` lines changes neither a route nor the reason for having none.
 - A route is found when there is one, and it's the best, unless the greedy search was needed. Even
   then, it needs each other setting that it changes, within the limit above.
 - A reader who leaves out a switch, checkbox or list that's already right still does the task.
@@ -218,7 +246,8 @@ these have reached 1.38 times the best, and a task that puts back 30 other setti
 Changes are counted in steps there, and against the best route, which may change different settings.
 
 **Only tested, in other ways.** That a faulty map is refused, such as one in which two controls on a
-screen would get the same words, or a dialog that nothing saves. That no intro, title or label can
-begin HTML or a code fence. That exact text gets from its file to the article unchanged, or is
-refused, and that nothing earlier in its step opens a span of code. That versions which agree are
-merged. The exit codes, and that a crash leaves each article whole.
+screen would get the same words, or a dialog that nothing saves. That no intro, title, label or
+`where` text can begin HTML or a code fence. That exact text gets from its file to the article
+unchanged, or is refused, and that nothing earlier in its step leaves a span of code open. That no
+code or link runs on from a `where` text into its step, by our own account of CommonMark. That
+versions which agree are merged. The exit codes, and that a crash leaves each article whole.

@@ -3,6 +3,7 @@ version "Postbox 2022"
 screen "Inbox"
   button "New message"
   menu "Tools" opens "Tools menu"
+    where "Above your messages"
 
 screen "Tools menu"
   button "Options" opens "Options"
