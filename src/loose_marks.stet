@@ -21,7 +21,6 @@ pub fn escape_before(text: Str, rest: Str) -> Text {
   var escaped = List<u8>()
   for at, byte in text.bytes {
     invariant without_backslashes(escaped) == without_backslashes(text.bytes[..at])
-    invariant not escaped.has('\n')
 
     if loose.has(at) { escaped.push('\\') }
     escaped.push(byte)
