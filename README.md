@@ -172,52 +172,52 @@ Both of these are rare, and the steps still do the task.
   `when b is on` on another: the route may turn `b` on, and later turn it on again.
 
 ## How far to trust it
-All of this is about the application as the maps describe it. The proofs start once the files have
-been read.
+All of this is about the application as the maps describe it. A map can't say that a button such as
+Cancel discards changes while staying inside a dialog, so a route may use one as if it kept them.
+The proofs start once the files have been read.
 
 **Checked on every route, by a check that's proved right.** For a reader who takes every step,
 whatever their settings were, provided that they fit the map's `assume` lines:
 - Each step's control is on the screen that they're looking at, and is visible.
 - A route for ordinary staff never starts on, passes through or ends on an administrator's screen.
-- The task's settings end up as listed. A box that it gives text or words for is typed in with
-  those.
+- The task's settings end up as listed, and whatever it gives to type is typed.
 - A listed box gets only what the task says. An unlisted box is never emptied, and gets only the
   words that it `asks` for.
 - A change in a dialog is saved by a control of that dialog, before the reader leaves it or the
-  steps end. Any other change is saved if its own screen has a control that `saves`.
+  steps end. Any other change is saved if its own screen has a control that `saves`. Finding which
+  screens have one is only tested.
 
 A route that failed this check would stop the program before its article was written.
 
-**Proved of the article's text.** src/reader.stet describes someone who reads the Markdown knowing
-only their version's name.
+**Proved of the article's text,** for a reader who knows only their version's name:
 - They're told just one of three things: that the steps are for them, that there's nothing to do, or
   that there are no steps. It's the last only if the task skips their version or no route was found.
 - Following the numbered list gives them their own version's checked route, word for word and in
   order. Just one passage in each branch names them, and the numbers and indents are right.
-- A step on a control with a `where` text is that text, a comma, a space, and the usual step with a
-  small first letter. Any other step is just the usual one. Only backslashes in the text can differ,
-  and none do unless it has a backtick or a square bracket.
-- The usual step has its control's label in bold, and any option's, just as the map gives them.
-- A step that types ends with its text and a full stop. Exact text is one span of code, which reads
-  as that text, character for character, and closes just where the text ends. Other words are
-  escaped.
-- The sentences on where to start send each version to the one screen that's given for it. That
-  this is the map's first screen, and that the sentences get into the article, is only tested.
+- A step has its control's label in bold, and any option's, just as the map gives them.
+- A step that types ends with what to type and a full stop. Exact text is shown as code, character
+  for character. The words of an `ask` or `asks` are shown as plain text.
+- If a control has a `where` text, its step is that text, a comma, and the usual words with a small
+  first letter. No other step has one. The text is copied as it is, except that backslashes may
+  differ if it has a backtick or a square bracket.
+- The sentences on where to start give each version just one screen. That this is the map's first
+  screen, and that the sentences get into the article, is only tested.
 
-These proofs leave out the title, the intro, the line for administrators and how a `where` text is
-displayed. An intro or a `where` text is your own Markdown, so it could contradict the steps. The
-proofs use our own account of Markdown's lists, code and bold text, which no test compares with a
-real renderer.
+A step's verb, such as "Turn on" rather than "Turn off", is only tested. These proofs also leave out
+the title, the intro and the line for administrators. An intro or a `where` text is your own
+Markdown, so it could contradict the steps, and it's only tested that it can't hide or garble them.
+The proofs use our own account of Markdown, which no test compares with a real renderer.
 
 **Also proved.**
 - You get a note for every other setting that an article's steps leave changed, and a reason for
   each version that has no route and isn't skipped. If that reason is that no control makes a
   setting, or that there's no box to type in, it's true. Wording and printing these is only tested.
   They aren't in the article.
-- `show` prints no article but the one asked for. A `write` that finishes hands every task's
-  article, unaltered and under that task's id, to the function that saves it.
-- `write` prints the name of an article that it finds new or changed before it saves it. Reading
-  the old article to compare it is only tested.
+- `show` prints no article but the one asked for.
+- A `write` that finishes has sent every task's article to be saved, unaltered. That it then gets
+  into the right file is only tested.
+- `write` lists an article that it finds new or changed before it saves it. Reading the old article
+  to compare it is only tested.
 - `show` and a dry run change no file.
 
 **Only tested, against a model that tries everything.** It draws small maps with every kind of
@@ -225,7 +225,8 @@ control, with and without dialogs, boxes and `where` lines, and sets of versions
 or near copies, and follows the articles' text.
 - The files are read rightly, including which control a `where` line belongs to, and a step's verb,
   such as "Turn on", is the right one.
-- Adding `where` lines changes neither a route nor the reason for having none.
+- Adding `where` lines changes neither a route nor the reason for having none. The tests miss a
+  rare case in which the route does change, where the same control is on two screens (REVIEWS.md).
 - A route is found when there is one, and it's the best, unless the greedy search was needed. Even
   then, it needs each other setting that it changes, within the limit above.
 - A reader who leaves out a switch, checkbox or list that's already right still does the task.
