@@ -984,3 +984,89 @@ test "a stray backtick in a `where` text doesn't spoil the exact text after it" 
       """)
   })
 }
+
+const tls_task = "task tls \"Encrypt your mail\"\nleave tls on"
+
+const options_dialog = """
+  version "Postbox 2022"
+  screen "Inbox"
+    button "Options" opens "Options"
+  screen "Options" in "Options"
+    button "Advanced" opens "Advanced"
+    button "Cancel" opens "Inbox"
+    button "OK" saves opens "Inbox"
+  screen "Advanced" in "Options"
+    checkbox "Use TLS" sets tls
+  """
+
+test "a change in a dialog inside another is confirmed with OK, and not Cancel" with scenarios {
+  with_tool(() => {
+    map = """
+      {options_dialog}
+        button "OK" opens "Options"
+        button "Cancel" opens "Options"
+      """
+
+    stdout = """
+      # Encrypt your mail
+
+      These steps are for **Postbox 2022**.
+
+      Start on the **Inbox** screen. If a switch, checkbox or list is already as a step says, leave it and go on.
+
+      1. Click **Options**.
+      2. Click **Advanced**.
+      3. Select the **Use TLS** checkbox.
+      4. Click **OK**.
+      5. Click **OK**.
+
+      """
+
+    expect show_with([map], tls_task) == CommandResult { stdout }
+  })
+}
+
+test "a control that discards is used only while nothing is unsaved" with scenarios {
+  with_tool(() => {
+    dead_end = "{options_dialog}\nbutton \"Abandon\" discards opens \"Options\""
+    way_round = """
+      version "Postbox 2024"
+      screen "Inbox"
+        button "Options" opens "Quick setup"
+      screen "Quick setup" in "Options"
+        checkbox "Use TLS" sets tls
+        button "Abandon" discards opens "Options"
+      screen "Options" in "Options"
+        button "Advanced" opens "Advanced"
+        button "OK" saves opens "Inbox"
+      screen "Advanced" in "Options"
+        checkbox "Use TLS" sets tls
+        button "Abandon" discards opens "Options"
+        button "Done" opens "Options"
+      """
+
+    stdout = """
+      # Encrypt your mail
+
+      These steps are for **Postbox 2024**.
+
+      There are no steps for **Postbox 2022**. Ask the service desk for help.
+
+      Start on the **Inbox** screen. If a switch, checkbox or list is already as a step says, leave it and go on.
+
+      1. Click **Options**.
+      2. Click **Abandon**.
+      3. Click **Advanced**.
+      4. Select the **Use TLS** checkbox.
+      5. Click **Done**.
+      6. Click **OK**.
+
+      """
+
+    expect show_with([dead_end, way_round], tls_task) == CommandResult {
+      exit_code: 1,
+      stdout,
+      stderr: "helpmaps: tls: no steps for \"Postbox 2022\": no order of steps makes and saves all of its settings (is a way back missing?)\n",
+    }
+  })
+}
