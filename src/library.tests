@@ -103,6 +103,14 @@ test "following the article's text does the task in near copies that have boxes"
     == draft.markdown.contains(" box, type ")
 }
 
+test "following the article's text loses no change in dialogs inside others" (seed: u64) {
+  var rng = random.new(seed)
+  tree = trees.random_app(edit rng, 6, 4)
+  job = trees.random_job(edit rng, tree, 3)
+  apps = List.filled_by(4, _ => mazes.with_discards(edit rng, trees.with_nested_dialogs(tree)))
+  expect_best_routes(apps, job, draft_for(apps, job))
+}
+
 // Whether the article lets a reader leave this step out, if they have its setting already.
 fn is_optional(step: Str, markdown: Str) -> Bool {
   some(advice) = markdown.cut_text(" If a ").1 else return false

@@ -109,7 +109,7 @@ fn Parser.read_assumption(edit self, edit line: Line) {
   @assumed[fact.setting] = fact.value
 }
 
-// button "LABEL" [sets SETTING to VALUE] [saves] [opens "SCREEN"] [when …]
+// button "LABEL" [sets SETTING to VALUE] [saves | discards] [opens "SCREEN"] [when …]
 fn Parser.read_button(edit self, edit line: Line, gesture: Gesture) {
   var action = Action { label: line.quoted("the control's label"), gesture }
   if line.accept("sets") {
@@ -119,6 +119,12 @@ fn Parser.read_button(edit self, edit line: Line, gesture: Gesture) {
   }
 
   action.saves = line.accept("saves")
+  if action.sets is none and not action.saves {
+    action.discards = line.accept("discards") or (gesture is :click and action.label == "Cancel")
+  } else if line.is_at("discards") {
+    fail line.mistake("a control that `discards` can't have `sets` or `saves`")
+  }
+
   if line.accept("opens") {
     target = line.quoted("a screen's name")
     @opened.push((line.number, target))

@@ -104,6 +104,32 @@ test "a dialog needs a control that saves, on any one of its own screens" {
     == "3: no control in the dialog \"D\" `saves`"
 }
 
+fn discards(control: Str) -> Bool {
+  screen_of(parse("version \"1\"\nscreen \"A\"\n{control}"), "A").actions[0].discards
+}
+
+test discards {
+  `button "Abandon" discards opens "A"` => true
+  `menu "Leave" discards`               => true
+  `tab "Other" discards opens "A"`      => true
+  `button "Cancel" opens "A"`           => true
+  `button "Cancel" discards`            => true
+  `button "Cancel" saves`               => false
+  `button "Cancel" sets s to off`       => false
+  `menu "Cancel" opens "A"`             => false
+  `tab "Cancel" opens "A"`              => false
+  `button "cancel" opens "A"`           => false
+  `button "Cancel all" opens "A"`       => false
+  `button "Close" opens "A"`            => false
+}
+
+test "a control that discards can't also set or save" {
+  other = each("saves", "sets s to on", "sets s to on saves")
+  expect mistake_on_screen("button \"B\" {other} discards opens \"A\"")
+    == "3: a control that `discards` can't have `sets` or `saves`"
+  expect mistake_on_screen("button \"B\" discards {other}").starts_with("3: expected the end")
+}
+
 test "a box's setting is filled or empty, and several boxes may share it" {
   map = """
     version "1"

@@ -30,6 +30,25 @@ pub fn random_app(edit rng: Rng) -> App {
     app.pages[at].controls.push(Control { label: "Finish", kind: :button(finish) })
   }
 
+  with_discards(edit rng, app)
+}
+
+// Has some controls say that they discard, and labels some of every kind "Cancel".
+pub fn with_discards(edit rng: Rng, take app: App) -> App {
+  for edit page in app.pages {
+    for edit control in page.controls {
+      if edit control.kind is :button(effect) | :menu(effect) | :tab(effect)
+          and effect.sets is none
+          and not effect.saves {
+        effect.discards = rng.below(4) == 0
+      }
+    }
+
+    if rng.below(2) == 0 and not page.controls.is_empty() {
+      page.controls[rng.below(page.controls.size)].label = "Cancel"
+    }
+  }
+
   app
 }
 

@@ -5,7 +5,12 @@ pub type Value = on | off | auto | filled | empty
 
 pub data Position { setting: Int, value: Value }
 
-pub data Effect { sets: Position? = none, saves: Bool = false, opens: Int? = none }
+pub data Effect {
+  sets: Position? = none,
+  saves: Bool = false,
+  discards: Bool = false,
+  opens: Int? = none,
+}
 
 pub data ListOption { sets: Position, shown_when: List<Position> = [] }
 
@@ -65,7 +70,10 @@ fn Position.opposite(self) -> Position {
 
 fn Control.steps(self) -> List<Step> {
   match @kind {
-    :button(effect) => [@step("Click **{@label}**.", effect)]
+    :button(effect) => {
+      is_cancel = @label == "Cancel" and effect.sets is none and not effect.saves
+      [@step("Click **{@label}**.", Effect { ..effect, discards: effect.discards or is_cancel })]
+    }
     :menu(effect) => [@step("Open the **{@label}** menu.", effect)]
     :tab(effect) => [@step("Select the **{@label}** tab.", effect)]
     :switch(on) => [
@@ -154,6 +162,7 @@ fn App.start(self, job: Job) -> Readers? {
 // Returns none if any reader can't see the control, would lose a change, or may not go on.
 fn App.press(self, job: Job, before: Readers, step: Step) -> Readers? {
   if not before.all_have(step.shown_when) or not job.allows(step) { return none }
+  if step.effect.discards and before.have_unsaved { return none }
 
   var after = before
   if step.effect.sets is some(change) {

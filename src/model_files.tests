@@ -54,6 +54,7 @@ fn effect_clauses(app: App, effect: Effect) -> Text {
   var text = ""
   if effect.sets is some(change) { text.add(" sets {fact(change, "to")}") }
   if effect.saves { text.add(" saves") }
+  if effect.discards { text.add(" discards") }
   if effect.opens is some(page) { text.add(" opens \"{app.pages[page].name}\"") }
   text
 }

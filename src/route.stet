@@ -57,6 +57,7 @@ spec fn is_on_box(step: Action, box: TextBox) -> Bool {
     and step.conditions == box.conditions
     and step.opens is none
     and not step.saves
+    and not step.discards
     and step.sets is some(change)
     and change.setting == box.setting
     and match step.gesture {
@@ -104,23 +105,27 @@ pub spec fn loses_no_change(version: Version, steps: [Action]) -> Bool {
   }
 }
 
-// Whether the last step opens a screen, other than from one screen of a dialog to another.
+// Whether the last step discards, or opens a screen other than from one screen of a dialog to
+// another.
 spec fn drops_changes(version: Version, steps: [Action]) -> Bool {
   last = steps.last() else return false
   dialog = dialog_after(version, steps[..steps.size - 1])
-  last.opens is not none and (dialog is none or dialog_after(version, steps) != dialog)
+  last.discards
+    or (last.opens is not none and (dialog is none or dialog_after(version, steps) != dialog))
 }
 
-// Whether step `at` or a later one saves, and the reader is in the dialog all the way there.
+// Whether step `at` or a later one saves, and all the way there the reader is in the dialog and
+// discards nothing.
 spec fn is_saved_in(dialog: Text, version: Version, steps: [Action], at: Size) -> Bool {
   any saved in at..steps.size {
     steps[saved].saves
-      and every done in at..=saved { dialog_after(version, steps[..done]) == dialog }
+      and (every done in at..=saved { dialog_after(version, steps[..done]) == dialog })
+      and every done in at..saved { not steps[done].discards }
   }
 }
 
 // What rule 3 comes to in a wizard or a set of tabs: after a change, the steps don't stop short of
-// Finish, and don't count on a button that belongs to something else.
+// Finish, don't go by way of Cancel, and don't count on a button that belongs to something else.
 pub proof fn dialog_is_saved(dialog: Text, version: Version, steps: [Action], at: Size) {
   require loses_no_change(version, steps) and at < steps.size
   require dialog_after(version, steps[..at]) == dialog

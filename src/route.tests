@@ -72,6 +72,20 @@ test "a dialog's change may be carried to its other screens, and no further" {
   expect not accepts(refused, map: map)
 }
 
+test "a control that discards is refused until the changes are saved, even on their own screen" {
+  map = """
+    screen "Theme" in "Options"
+      button "Dark" sets theme to dark
+      button "Apply" saves
+      button "Reset" discards
+      button "Cancel" opens "Theme"
+    """
+
+  click = each("Reset", "Cancel")
+  expect accepts("{click} Dark Apply {click}", map: map)
+  expect not accepts("Dark {click} Apply", map: map)
+}
+
 test "a box has to get just what the task says, whatever is assumed" {
   version = version_of("assume name is filled\nscreen \"Home\"\nbox \"Name\" sets name")
   box = version.screens.values()[0].boxes[0]

@@ -29,7 +29,8 @@ pub data Action {
   conditions: List<Fact> = [],  // The control is visible only while all of these hold.
   sets: Fact? = none,
   saves: Bool = false,
-  opens: Text? = none,  // The name of the screen that it leads to.
+  discards: Bool = false,  // It throws away unsaved changes, even if it stays in their dialog.
+  opens: Text? = none,     // The name of the screen that it leads to.
 }
 
 // The only values of a box's setting.

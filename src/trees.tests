@@ -166,6 +166,21 @@ pub fn with_tolls(edit rng: Rng, app: App) -> App {
   tolled
 }
 
+// Makes all but the first screen into dialogs, one inside another. Each has a second way back,
+// which saves only if it's the outermost.
+pub fn with_nested_dialogs(app: App) -> App {
+  var nested = app
+  for at in 1..app.pages.size {
+    way = [0] + way_to(app, at)
+    ok = Effect { saves: way.size == 2, opens: way[way.size - 2] }
+    nested.pages[at].dialog = way[1]
+    nested.pages[at].controls.retain(control => control.label != "Save")
+    nested.pages[at].controls.push(Control { label: "OK", kind: :button(ok) })
+  }
+
+  nested
+}
+
 // Turns most switches into boxes, which reveal the same controls once they're filled.
 pub fn make_boxes(edit rng: Rng, edit app: App, edit job: Job) {
   var boxes = Set<Int>()
