@@ -20,6 +20,7 @@ None.
    one that the task doesn't list. A box that it lists gets only what it says.
 9. Every step on a control that has a `where` line says where it is, and no other step does.
 10. Adding a `where` line never changes which controls my route uses, or their order.
+11. I'm never told to use a control that discards while a change of mine is unsaved.
 
 ## Other rules
 - A route relies on no setting that it hasn't made itself, unless the version's map assumes it.

@@ -58,6 +58,9 @@ a quote inside one. Settings, values and task ids are names that you make up, fr
 
 - A `button`, `menu` or `tab` may have `sets`, `saves` and `opens`, in that order. Routes use only
   what's in the map, so include Back and Close buttons.
+- One that throws away unsaved changes says `discards`, where `saves` would go. With `sets` or
+  `saves`, that's a mistake. A button labeled exactly `Cancel`, with neither, discards without saying
+  so, and **no other label does.** A route uses such a control only while no change is unsaved.
 - Any control or option may end with `when a is on and b is dark`. It's visible only then.
 - On a screen with a control that `saves`, a route saves its changes before it leaves or ends. In
   a dialog it may wait longer, as below.
@@ -80,7 +83,21 @@ with no warning.
 - A control that `saves`, on any screen of a dialog, saves the changes on all of them. A dialog with
   no such control is a mistake.
 - A route may move among a dialog's screens with changes unsaved, and they reveal controls as usual.
-  It saves before it ends, and before it opens any other screen.
+  It saves before it ends, before it opens any other screen, and before a control that discards.
+
+For a dialog inside another, whose changes last only if the outer OK follows, put both `in` one
+dialog, and **give `saves` to the outer OK alone.** If the inner one had it, the steps would end there.
+
+    screen "Options" in "Options"
+      button "Advanced" opens "Advanced"
+      button "Cancel" opens "Inbox"
+      button "OK" saves opens "Inbox"
+
+    screen "Advanced" in "Options"
+      checkbox "Use TLS" sets tls
+      button "OK" opens "Options"                             # keeps the change for the outer OK
+      button "Cancel" opens "Options"
+      button "Abandon" discards opens "Options"
 
 ## Tasks
 
@@ -172,9 +189,8 @@ Both of these are rare, and the steps still do the task.
   `when b is on` on another: the route may turn `b` on, and later turn it on again.
 
 ## How far to trust it
-All of this is about the application as the maps describe it. A map can't say that a button such as
-Cancel discards changes while staying inside a dialog, so a route may use one as if it kept them.
-The proofs start once the files have been read.
+All of this is about the application as the maps describe it. The proofs start once the files have
+been read.
 
 **Checked on every route, by a check that's proved right.** For a reader who takes every step,
 whatever their settings were, provided that they fit the map's `assume` lines:
@@ -186,6 +202,8 @@ whatever their settings were, provided that they fit the map's `assume` lines:
 - A change in a dialog is saved by a control of that dialog, before the reader leaves it or the
   steps end. Any other change is saved if its own screen has a control that `saves`. Finding which
   screens have one is only tested.
+- No control that discards is used while a change is unsaved. Finding which controls discard,
+  including Cancel buttons, is only tested.
 
 A route that failed this check would stop the program before its article was written.
 
@@ -221,8 +239,8 @@ The proofs use our own account of Markdown, which no test compares with a real r
 - `show` and a dry run change no file.
 
 **Only tested, against a model that tries everything.** It draws small maps with every kind of
-control, with and without dialogs, boxes and `where` lines, and sets of versions that are unrelated
-or near copies, and follows the articles' text.
+control, with and without dialogs, controls that discard, boxes and `where` lines, and sets of
+versions that are unrelated or near copies, and follows the articles' text.
 - The files are read rightly, including which control a `where` line belongs to, and a step's verb,
   such as "Turn on", is the right one.
 - Adding `where` lines changes neither a route nor the reason for having none. The tests miss a

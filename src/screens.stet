@@ -86,9 +86,10 @@ pub fn Version.has_box_for(self, setting: Str) -> Bool {
   @screens.any((_, screen) => screen.boxes.any(box => box.setting == setting))
 }
 
-// Whether unsaved changes outlast this action on this screen. They do unless it opens a screen, and
-// even then if both are in one dialog.
+// Whether unsaved changes outlast this action on this screen. They do unless it discards them, or
+// opens a screen that isn't in one dialog with this.
 pub fn Version.keeps_changes(self, screen: Screen, action: Action) -> Bool {
+  if action.discards { return false }
   next = action.opens else return true
   screen.dialog is some(dialog) and @screens.get(next) is some(opened) and opened.dialog == dialog
 }
