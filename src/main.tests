@@ -1070,3 +1070,36 @@ test "a control that discards is used only while nothing is unsaved" with scenar
     }
   })
 }
+
+const hash_mistake = "a name can't hold `#`, and a comment needs a blank before it"
+
+test "a `#` in a map's value is refused" with scenarios {
+  with_tool(() => {
+    map = """
+      version "Printer"
+      screen "Paper"
+        list "Tray" sets tray
+          option "Tray 1" means tray#1
+          option "Tray 2" means tray#2
+      """
+
+    expect show_with([map], "task tray \"Print on letterhead\"\nleave tray tray#2")
+      == refusal("0.map:4: {hash_mistake}")
+  })
+}
+
+test "a `#` in a task's value is refused, though it starts comments elsewhere" with scenarios {
+  with_tool(() => {
+    map = """
+      version "Editor"# after a quote
+      #at the start
+      screen "Code"
+        list "Language" sets lang #after a blank
+          option "C" means c
+          option "C#" means csharp
+      """
+
+    expect show_with([map], "task lang \"Highlight C#\"\nleave lang c#")
+      == refusal("desk.tasks:2: {hash_mistake}")
+  })
+}
