@@ -8,6 +8,23 @@ test "blank lines and comments are skipped, but still counted" {
   expect found[0].tokens == [:word("screen"), :quoted("Room #1", true)]
 }
 
+test "a word is read whole or refused, and a comment takes nothing from it" (seed: u64) {
+  var rng = random.new(seed)
+  pieces: List<Text> = ["a", "2", "-", "#", ".", "/", ";", "'", "\\", "\u{e9}", "\u{200b}"]
+  for _ in 0..100 {
+    word = "a" + List.filled_by(rng.below(4), _ => one_of(edit rng, pieces)).join("")
+    blank = one_of(edit rng, blanks)
+    comment = one_of(edit rng, ["", "{blank}#", "{blank}#{word} \""])
+    text = "#{word}\n\"#\"#{word}\n\"#\"{word}{blank}last{comment}"
+    if word.has('#') {
+      expect lines(text) fails Mistake { line: 3, .. }
+    } else {
+      expect lines(text).map(line => line.tokens)
+        == [[:quoted("#", true)], [:quoted("#", true), :word(word), :word("last")]]
+    }
+  }
+}
+
 test "a label keeps its backslashes, undoubles its quotes and loses spare blanks" {
   expect first_line(`" Use  ""C:\Temp"" "`).tokens == [:quoted(`Use "C:\Temp"`, false)]
 }
