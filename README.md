@@ -32,9 +32,10 @@ writes the articles), 2 for a mistake in the input (nothing is written), and 3 i
 
 ## Maps
 A folder holds one `.map` file for each version, and one or more `.tasks` files, all in UTF-8. See
-example/. Indenting is optional, and `#` starts a comment. Labels go in double quotes, with `""` for
-a quote inside one. Settings, values and task ids are names that you make up, from a-z, 0-9, `-` and
-`_`. Give a setting the same name in every version, whatever its control is called there.
+example/. Indenting is optional. A `#` starts a comment at the start of a line, or after a blank or a
+closing quote. Directly after a word, as in `tray#2`, it's a mistake. Labels go in double quotes,
+with `""` for a quote inside one. Settings, values and task ids are names that you make up, from a-z,
+0-9, `-` and `_`. Give a setting the same name in every version, whatever its control is called there.
 
     version "Postbox 2024"
     assume tips is on                     # true at the start for every reader

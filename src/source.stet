@@ -36,6 +36,12 @@ fn tokenize(text: Str, line: Int) -> List<Token> {
       tokens.push(read_quoted(edit scanner, line))
     } else {
       tokens.push(:word(scanner.eat_chars_while(c => not c.is_space() and c != '"' and c != '#')))
+      if scanner.eat("#") {
+        fail Mistake {
+          line,
+          message: "a name can't hold `#`, and a comment needs a blank before it",
+        }
+      }
     }
   }
 }
