@@ -1103,3 +1103,56 @@ test "a `#` in a task's value is refused, though it starts comments elsewhere" w
       == refusal("desk.tasks:2: {hash_mistake}")
   })
 }
+
+test "exact text with a joiner that can't be seen is refused" with scenarios {
+  with_tool(() => {
+    map = "version \"Postbox 2024\"\nscreen \"Account\"\nbox \"Server\" sets server"
+    task = "task mail \"Set up mail\"\nleave server \"imap\u{200c}.example.org\""
+    expect show_with([map], task) == refusal(
+      "desk.tasks:2: exact text can't hold spare or unusual blanks, hidden characters or loose accents; retype it"
+    )
+  })
+}
+
+test "exact text keeps the joiners that Persian and emoji need" with scenarios {
+  with_tool(() => {
+    map = """
+      version "Postbox 2024"
+      screen "Account"
+        box "Folder" sets folder
+        box "Status" sets status
+      """
+
+    folder = "\u{646}\u{627}\u{645}\u{647}\u{200c}\u{647}\u{627}"
+    status = "On call \u{2764}\u{fe0f}\u{200d}\u{1f525}"
+    task = "task sign \"Name the folder\"\nleave folder \"{folder}\"\nleave status \"{status}\""
+    stdout = """
+      # Name the folder
+
+      These steps are for **Postbox 2024**.
+
+      Start on the **Account** screen. {typing_advice}
+
+      1. In the **Folder** box, type `{folder}`.
+      2. In the **Status** box, type `{status}`.
+
+      """
+
+    expect show_with([map], task) == CommandResult { stdout }
+  })
+}
+
+test "two switches whose labels differ only in a hidden character are refused" with scenarios {
+  with_tool(() => {
+    map = """
+      version "Postbox 2024"
+      screen "General"
+        switch "Sync" sets mail
+        switch "Sync\u{2063}" sets calendar
+      """
+
+    expect show_with([map], "task sync \"Sync the calendar\"\nleave calendar on") == refusal(
+      "0.map:4: a reader couldn't tell this from the other \"Sync\u{2063}\" on the screen"
+    )
+  })
+}
