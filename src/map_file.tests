@@ -1,3 +1,6 @@
+import random
+import ./samples
+
 const sample = """
   version "Postbox 3"
   assume tips is on
@@ -166,6 +169,47 @@ test "any other use of a box's setting is refused at its own line, before or aft
 test "two boxes on a screen need different labels" {
   expect mistake_on_screen("box \"B\" sets s\nbutton \"B\"\nbox \"B\" sets t")
     == `5: a reader couldn't tell this from the other "B" on the screen`
+}
+
+test "no ignorable character tells two controls or options apart, but each is kept in a label" (
+  seed: u64,
+) {
+  var rng = random.new(seed)
+
+  // Nearly all of the rest are reserved.
+  hidden =
+    samples.ignorable_characters().filter(c => Int(c) < 0xe0080 and not c.is_unsafe_to_print())
+  controls: List<Text> = [
+    `button "%"`,
+    `menu "%"`,
+    `tab "%"`,
+    `switch "%" sets s`,
+    `checkbox "%" sets s`,
+    `box "%" sets s`,
+    "list \"%\" sets s\noption \"O\" means o",
+    "list \"L\" sets s\noption \"%\" means o",
+  ]
+
+  for control in controls {
+    // Each is written as the same letters and blanks, with hidden characters anywhere among them.
+    [first, second] = List.filled_by(2, _ => {
+      var label = ""
+      for c in " Cafe\u{301}  \u{645} ".chars {
+        if rng.below(4) == 0 { label.push_char(hidden[rng.below(hidden.size)]) }
+        label.push_char(c)
+      }
+
+      control.replace("%", label)
+    }) else panic("there are two")
+
+    expect mistake_on_screen("{first}\n{second}")
+      .starts_with("{2 + 2 * control.lines().size}: a reader couldn't tell")
+    expect mistake_on_screen("{first}\n{second.replace("\u{301}", "")}") == "none"
+  }
+
+  label = "\u{645}\u{200c}\u{634}\u{2063}"
+  expect screen_of(samples.version_of("screen \"A\"\ntab \"{label}\""), "A").actions[0].label
+    == label
 }
 
 test "a `where` line goes with every action of the control before it, and with no other" {

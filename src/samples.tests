@@ -35,3 +35,30 @@ pub fn parsed(app: App, job: Job) -> (Version, Task) {
 pub fn fact_of(position: Position) -> Fact {
   Fact { setting: "s{position.setting}", value: position.value.name }
 }
+
+// Default_Ignorable_Code_Point, from Unicode's DerivedCoreProperties.txt.
+const ignorable_ranges: List<(Int, Int)> = [
+  (0xad, 0xad),
+  (0x34f, 0x34f),
+  (0x61c, 0x61c),
+  (0x115f, 0x1160),
+  (0x17b4, 0x17b5),
+  (0x180b, 0x180f),
+  (0x200b, 0x200f),
+  (0x202a, 0x202e),
+  (0x2060, 0x206f),
+  (0x3164, 0x3164),
+  (0xfe00, 0xfe0f),
+  (0xfeff, 0xfeff),
+  (0xffa0, 0xffa0),
+  (0xfff0, 0xfff8),
+  (0x1bca0, 0x1bca3),
+  (0x1d173, 0x1d17a),
+  (0xe0000, 0xe0fff),
+]
+
+pub fn ignorable_characters() -> List<Char> {
+  ignorable_ranges.flat_map(((first, last)) => {
+    List.filled_by(last - first + 1, at => Char.of(u32(first + at)) else panic("it's a character"))
+  })
+}

@@ -1,3 +1,5 @@
+import ./samples
+
 fn parse(text: Str) -> List<Task> {
   var tasks = List<Task>()
   parse_into(edit tasks, text, ["Postbox 2", "Postbox 3"])
@@ -80,4 +82,24 @@ test "exact text is kept as it's written, and is refused if tidying would change
 
   text = each("", " ", " a", "a ", "a  b", "a\tb", "a\u{a0}b", "a\u{200b}b", "e\u{301}", "\u{1fef}")
   expect parse("task t \"T\"\nleave a \"{text}\"") fails source.Mistake { line: 2, .. }
+}
+
+test "exact text has no ignorable character, except three after one that isn't ASCII" {
+  (before, is_after_ascii) = each(
+    ("a", true),
+    ("\u{e9}.", true),
+    ("a\u{e9}", false),
+    ("\u{2764}\u{fe0f}", false),
+    ("", true),
+  )
+  after = each("", "b", "\u{647}")
+  for c in samples.ignorable_characters() {
+    text = "{before}{c}{after}"
+    file = "task t \"T\"\nleave a \"{text}\""
+    if c is '\u{200c}' | '\u{200d}' | '\u{fe0f}' and not is_after_ascii {
+      expect parse(file)[0].entries.get("a") == Entry.exact(text)
+    } else {
+      expect parse(file) fails source.Mistake { line: 2, .. }
+    }
+  }
 }
