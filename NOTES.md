@@ -53,6 +53,8 @@ None.
 - Only the first mistake in the files is reported, with its file and line.
 - A map is refused if two controls on a screen would get the same words, if a `when` tests a value
   that nothing in the map sets or assumes, or if a switch's setting has a third value.
+- Controls and options get the same words even if they differ in default ignorable characters. A
+  label keeps those that tidying doesn't drop, and they still tell versions' steps and names apart.
 - Several boxes may share a setting, but two on one screen can't share a label. A list that sets a
   box's setting is reported at its `list` line.
 - Inside quotes, runs of blanks of any kind become one space, soft hyphens and zero-width spaces are

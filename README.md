@@ -150,7 +150,11 @@ one of the boxes that share a setting, so **give "Password" and "Confirm passwor
 
 - **Exact text is published in the article, so it mustn't be a secret.** Use `ask` for a password.
 - Exact text is shown as code, character for character, with `""` for a quote. It's never tidied as
-  a label is, so two spaces in a row, one at either end or a hidden character is a mistake.
+  a label is, so two spaces in a row, one at either end or a hidden character is a mistake. That
+  means any of Unicode's default ignorable characters, with one exception.
+- Persian and emoji need U+200C, U+200D and U+FE0F, so each is kept directly after a character that
+  isn't ASCII. **There it can still be hidden,** as after the `é` of `café`. Emoji that need any
+  other, or need one after ASCII, are refused, such as Scotland's flag and the keycap digits.
 - An `ask` line counts as a `leave` line, and its words are plain text.
 - Only typing meets the first two lines, even if the box is assumed to be filled, so a version with
   no such box has no steps. `empty` is an ordinary value, which an `assume` line or a list can meet.

@@ -253,11 +253,20 @@ fn Parser.add(edit self, line: Line, action: Action) {
 
 // The screen that a new control goes on, once its instruction is known to be its own.
 fn Parser.screen_for(edit self, line: Line, action: Action) -> edit Screen fails Mistake {
-  if not @wordings.add(wording.instruction(action)) {
+  if not @wordings.add(visible_instruction(action)) {
     fail line.mistake("a reader couldn't tell this from the other \"{action.label}\" on the screen")
   }
 
   @screen(line)
+}
+
+fn visible_instruction(action: Action) -> Text {
+  var shown = Action { label: source.without_ignorables(action.label), gesture: action.gesture }
+  if action.gesture is :choose(option) {
+    shown.gesture = :choose(source.without_ignorables(option))
+  }
+
+  wording.instruction(shown)
 }
 
 fn Parser.screen(edit self, line: Line) -> edit Screen fails Mistake {

@@ -75,6 +75,30 @@ fn as_seen(take text: Text) -> Text {
   unicode.nfc(unicode.words(text).join(" "))
 }
 
+// What's left of a quoted text without the characters that may not show at all.
+pub fn without_ignorables(text: Str) -> Text {
+  if text.is_ascii() { return text }
+
+  var shown = ""
+  for c in text.chars {
+    if not unicode.is_default_ignorable(c) { shown.push_char(c) }
+  }
+
+  as_seen(shown)
+}
+
+// Persian and emoji need the two joiners and the emoji selector, but never after ASCII.
+fn hides_a_character(text: Str) -> Bool {
+  var may_join = false
+  for c in text.chars {
+    is_needed = may_join and c is '\u{200c}' | '\u{200d}' | '\u{fe0f}'
+    if unicode.is_default_ignorable(c) and not is_needed { return true }
+    may_join = c > '\u{7f}'
+  }
+
+  false
+}
+
 pub fn Line.mistake(self, message: Str) -> Mistake { Mistake { line: @number, message } }
 
 // The mistake of finding the next token where something else should be.
@@ -133,7 +157,7 @@ pub fn Line.markdown(edit self, what: Str, holder: Str) -> Text {
 // Consumes a quoted text that has to be kept character for character, if one comes next.
 pub fn Line.accept_exact(edit self) -> Text? {
   some(:quoted(text, is_as_written)) = @tokens.get(@position) else return none
-  if not is_as_written {
+  if not is_as_written or hides_a_character(text) {
     fail @mistake(
       "exact text can't hold spare or unusual blanks, hidden characters or loose accents; retype it"
     )
