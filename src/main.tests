@@ -1156,3 +1156,38 @@ test "two switches whose labels differ only in a hidden character are refused" w
     )
   })
 }
+
+test "a `where` line doesn't change the route where two screens have the same controls"
+    with scenarios {
+  with_tool(() => {
+    map = """
+      version "Postbox 2024"
+      screen "Inbox"
+        button "Work offline" sets online to off opens "Inbox"
+          where "At the top right"
+        button "Settings" opens "Settings"
+        switch "Sounds" sets sounds
+      screen "Settings"
+        button "Work offline" sets online to off opens "Inbox"
+        switch "Sounds" sets sounds
+        switch "Sync" sets sync
+      """
+
+    stdout = """
+      # Get ready to fly
+
+      These steps are for **Postbox 2024**.
+
+      Start on the **Inbox** screen. If a switch, checkbox or list is already as a step says, leave it and go on.
+
+      1. At the top right, click **Work offline**.
+      2. Click **Settings**.
+      3. Turn off **Sync**.
+      4. Turn off **Sounds**.
+
+      """
+
+    task = "task fly \"Get ready to fly\"\nleave online off\nleave sync off\nleave sounds off"
+    expect show_with([map], task) == CommandResult { stdout }
+  })
+}
