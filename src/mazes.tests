@@ -145,6 +145,38 @@ pub fn with_box_goals(edit rng: Rng, take job: Job, first: Int) -> Job {
   job
 }
 
+// An application whose screens each have most of the same controls, and a job that needs them all.
+// Some of them open a screen as well as making a setting.
+pub fn random_case_with_toolbar(edit rng: Rng) -> (App, Job) {
+  page_count = rng.between(2, 3)
+  var app = App { pages: List.filled_by(page_count, at => Page { name: "P{at}" }), values: [] }
+  var job = Job { goals: [] }
+  for setting in 0..4 {
+    is_box = rng.below(5) == 0
+    sets = Position { setting, value: if is_box { :filled } else { :on } }
+    app.values.push(if is_box { box_values } else { [:on, :off] })
+    job.goals.push(sets)
+    if is_box { job.typed[setting] = :exact }
+
+    kind: Kind = match rng.below(4) {
+      _ if is_box => :box(setting, false)
+      0 => :switch(sets)
+      1 => :list([ListOption { sets }])
+      else => :button(Effect { sets, opens: rng.below(page_count) })
+    }
+
+    for edit page in app.pages {
+      if rng.below(3) > 0 { page.controls.push(Control { label: "C{setting}", kind }) }
+    }
+  }
+
+  for at, edit page in app.pages {
+    page.controls.push(Control { label: "Next", kind: :button(Effect { opens: (at + 1) % page_count }) })
+  }
+
+  (app, job)
+}
+
 // These sort before, among and after the words that steps begin with.
 const hints: List<Text> = ["Above", "On the **left**", "Under `Ctrl`", "[Here](a.md)"]
 

@@ -299,25 +299,37 @@ test "a route works for every reader, is found if there's one, and can't be bett
   }
 }
 
+fn expect_same_with_hints(edit rng: random.Rng, app: App, job: Job) {
+  hinted = mazes.with_hints(edit rng, app)
+  (plain_version, task) = samples.parsed(app, job)
+  (version, _) = samples.parsed(hinted, job)
+  plain_steps = find_route(plain_version, task) catch reason {
+    _ = find_route(version, task) catch hinted_reason {
+      expect hinted_reason == reason
+      return
+    }
+
+    panic("`where` lines gave the task a route")
+  }
+
+  steps = find_route(version, task)
+  expect steps.map(step => Action { ..step, location: none }) == plain_steps
+  expect hinted.follow(job, steps.map(step => wording.step(step))) is not none
+}
+
 test "`where` lines change neither a route nor the reason for having none" (seed: u64) {
   var rng = random.new(seed)
   for round in 0..100 {
     (app, job) = mazes.random_case(edit rng, has_boxes: round % 2 == 1)
-    hinted = mazes.with_hints(edit rng, app)
-    (plain_version, task) = samples.parsed(app, job)
-    (version, _) = samples.parsed(hinted, job)
-    plain_steps = find_route(plain_version, task) catch reason {
-      _ = find_route(version, task) catch hinted_reason {
-        expect hinted_reason == reason
-        continue
-      }
+    expect_same_with_hints(edit rng, app, job)
+  }
+}
 
-      panic("`where` lines gave the task a route")
-    }
-
-    steps = find_route(version, task)
-    expect steps.map(step => Action { ..step, location: none }) == plain_steps
-    expect hinted.follow(job, steps.map(step => wording.step(step))) is not none
+test "nor do they where several screens have the same controls" (seed: u64) {
+  var rng = random.new(seed)
+  for _ in 0..100 {
+    (app, job) = mazes.random_case_with_toolbar(edit rng)
+    expect_same_with_hints(edit rng, app, job)
   }
 }
 
