@@ -248,8 +248,8 @@ control, with and without dialogs, controls that discard, boxes and `where` line
 versions that are unrelated or near copies, and follows the articles' text.
 - The files are read rightly, including which control a `where` line belongs to, and a step's verb,
   such as "Turn on", is the right one.
-- Adding `where` lines changes neither a route nor the reason for having none. The tests miss a
-  rare case in which the route does change, where the same control is on two screens (REVIEWS.md).
+- Adding `where` lines changes neither a route nor the reason for having none. That includes maps
+  whose screens share most of their controls.
 - A route is found when there is one, and it's the best, unless the greedy search was needed. Even
   then, it needs each other setting that it changes, within the limit above.
 - A reader who leaves out a switch, checkbox or list that's already right still does the task.

@@ -171,7 +171,10 @@ pub fn random_case_with_toolbar(edit rng: Rng) -> (App, Job) {
   }
 
   for at, edit page in app.pages {
-    page.controls.push(Control { label: "Next", kind: :button(Effect { opens: (at + 1) % page_count }) })
+    page.controls.push(Control {
+      label: "Next",
+      kind: :button(Effect { opens: (at + 1) % page_count }),
+    })
   }
 
   (app, job)

@@ -67,7 +67,8 @@ fn Sequence.try_move(edit self, version: Version, task: Task, from: Int, directi
     }
 
     if is_improvement {
-      moved = @with_moved(moving, to, direction)
+      var moved = @with_moved(moving, to, direction)
+      relocate(version, edit moved.steps)
       if route.is_valid(version, task, moved.steps)
           and other_changes(version, task, moved.steps) <= other_changes(version, task, @steps) {
         self = moved
@@ -103,6 +104,18 @@ fn Sequence.with_moved(self, moving: [Int], to: Int, direction: Int) -> Sequence
   var order = List.filled_by(@steps.size, at => at)
   order.sort_by_int(at => if moving.has(at) { 2 * to + direction } else { 2 * at })
   Sequence { steps: order.map(at => @steps[at]), places: order.map(at => @places[at]) }
+}
+
+// Moving a step can put it, or those that it passes, on another screen that has the same control.
+// Each takes that control's `where` text, so that those texts don't decide whether the move is
+// valid.
+fn relocate(version: Version, edit steps: [Action]) {
+  var at = version.start
+  for edit step in steps {
+    screen = version.screens.get(at) else panic("a map has each screen that it opens")
+    step.location = screen.location_of(step)
+    if step.opens is some(next) { at = next }
+  }
 }
 
 fn are_tied(version: Version, a: Action, b: Action) -> Bool {
