@@ -150,6 +150,34 @@ test "settings are made in the task's order, whatever the map's" {
   expect route_for("screen \"Home\"\n{switches}", "b on, a on") == "B+ A+"
 }
 
+// Three switches, each of which shows only when the one before is on.
+fn chain(n: Int) -> Text {
+  """
+    switch "A{n}" sets a{n}
+    switch "B{n}" sets b{n} when a{n} is on
+    switch "C{n}" sets c{n} when b{n} is on
+    """
+}
+
+test "a task of seven settings that other switches reveal gets no detour" {
+  screens = """
+    screen "Home"
+      button "Settings" opens "Settings"
+      {List.filled_by(6, at => chain(at + 2)).join("\n")}
+    screen "Settings"
+      button "Back" opens "Home"
+      button "Advanced" opens "Advanced"
+    screen "Advanced"
+      button "Back" opens "Settings"
+      {chain(1)}
+    """
+
+  steps = route_for(screens, List.filled_by(7, at => "c{at + 1} on").join(","))
+  expect steps.words().count() == 23 and steps.ends_with(" Settings Advanced A1+ B1+ C1+")
+  expect steps.words().filter(step => step.starts_with("C")).join(" ")
+    == "C2+ C3+ C4+ C5+ C6+ C7+ C1+"
+}
+
 test "two switches that hide each other can't both be turned on" {
   screens = "screen \"Home\"\nswitch \"A\" sets a when b is off\nswitch \"B\" sets b when a is off"
   expect route_for("assume a is off\n{screens}", "a on, b off") == "B- A+"
