@@ -2,6 +2,7 @@ import random
 import ./mazes
 import ./model { App, Job }
 import ./samples { fact_of, task_of, version_of }
+import ./trees
 import ./wording
 
 // The route's labels, with + or - after a switch that's turned on or off.
@@ -325,6 +326,32 @@ test "a route works for every reader, is found if there's one, and can't be bett
       expect app.least_cost(job) is none
     }
   }
+}
+
+fn cost_of_route(app: App, job: Job) -> model.Cost? {
+  (version, task) = samples.parsed(app, job)
+  app.follow(job, find_route(version, task).map(step => wording.step(step)))
+}
+
+test "in a tree, a dozen settings get the best route, whatever reveals them" (seed: u64) {
+  var rng = random.new(seed)
+  page_count = [3, 6, 12, 25, 25][rng.below(5)]
+  var app = trees.random_app(edit rng, page_count, 0)
+  (goal_count, depth) = (rng.between(5, 12), rng.below(4))
+  job = trees.add_hidden_goals(edit rng, edit app, goal_count, depth)
+  expect cost_of_route(app, job) == trees.least_cost(app, job)
+}
+
+test "in 50 trees of 25 screens, seven settings behind a switch each get the best route" {
+  var rng = random.new(1), too_long = 0
+  for _ in 0..50 {
+    var app = trees.random_app(edit rng, 25, 0)
+    for edit page in app.pages { page.controls.retain(control => control.label != "Save") }
+    job = trees.add_hidden_goals(edit rng, edit app, 7, 1)
+    if cost_of_route(app, job) != trees.least_cost(app, job) { too_long += 1 }
+  }
+
+  expect too_long == 0
 }
 
 fn expect_same_with_hints(edit rng: random.Rng, app: App, job: Job) {

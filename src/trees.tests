@@ -51,6 +51,26 @@ pub fn random_job(edit rng: Rng, app: App, goal_count: Size) -> Job {
   Job { goals }
 }
 
+// Adds switches on any screens, each at the end of a chain of others beside it that reveal it.
+// Returns the job of turning them on.
+pub fn add_hidden_goals(edit rng: Rng, edit app: App, goal_count: Size, depth: Size) -> Job {
+  var job = Job { goals: [] }
+  for _ in 0..goal_count {
+    edit controls = app.pages[rng.below(app.pages.size)].controls
+    var shown_when = List<Position>()
+    for _ in 0..=depth {
+      on = Position { setting: app.values.size, value: :on }
+      app.values.push([:on, :off])
+      controls.push(Control { label: "C{on.setting}", kind: :switch(on), shown_when })
+      shown_when = [on]
+    }
+
+    job.goals.extend(shown_when)
+  }
+
+  job
+}
+
 fn random_position(edit rng: Rng, app: App, setting: Int) -> Position {
   Position { setting, value: app.values[setting][rng.below(app.values[setting].size)] }
 }
