@@ -28,6 +28,8 @@ None.
   before. Only the author is told of them, and the article gives such a step like any other.
 - If the greedy search gives up before it has any route, the version has no steps, and the author is
   told that there may be a route.
+- The greedy search's route gives way only to one with fewer changes to other settings, or as many
+  and fewer steps, and never to one that would break rule 6.
 - Versions are listed in the order of their files' names. Hidden files and subfolders' files are
   ignored, and an extension's case doesn't matter. A link that leads out of the folder is refused,
   and so is a subfolder whose name ends in .map or .tasks.

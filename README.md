@@ -118,12 +118,28 @@ An intro is copied into the article, so it may have links, bold text and short c
 If a route has to change some other setting to reveal a control, you get a note. To have it put
 back, add a `leave` line for it, and an `assume` line to any version that lacks that setting.
 
-A route has the fewest changes to other settings, and then the fewest steps. A task with more than
-about a dozen settings, or fewer on a map with hundreds of screens, is too long for that, and gets a
-greedy search. Its route may be longer than the best, but it needs each other setting that it
-changes: no route does the task while changing only the rest of them, or fewer.
+A route has the fewest changes to other settings, and then the fewest steps, **up to 12 settings and
+48 switches in all, counting those that reveal controls.** That was measured on drawn trees of up to
+100 screens with Back buttons, where each switch is beside the one that it reveals. With 300 screens
+it's 10 settings and 40 switches, and where switches reveal controls on other screens it's 14
+switches in all. Other maps can do worse.
 
-**The limit.** That takes one more search for each such setting. A search gives up after 1,000
+| Screens | Settings | Switches in all | The map | Routes worse than the best |
+|-|-|-|-|-|
+| 25 or 100 | 12 | 48 | a tree | 0 of 100 each |
+| 300 | 10 | 40 | a tree | 0 of 100 |
+| 25 | 7 | 14 to 18 | with dialogs, shortcuts, second controls or switches on other screens | 0 of 100 each |
+| 25 | 7 | 16 | with second controls, and on every screen a shortcut that changes a setting | 23 of 100 |
+| 25 | 6 | 18 | with switches on other screens | 5 of 40 |
+| 25 | 20 | 40 | a tree | 40 of 100 |
+| 300 | 12 | 48 | a tree | 94 of 100 |
+
+Once a task has more than about a dozen switches, it gets a greedy search, and then a second search
+looks for a better route. Even if that gives up, the route needs each other setting that it changes: no
+route does the task while changing only the rest of them, or fewer. That comes first, so it may
+change one setting three times in place of two settings once each.
+
+**The limit on sparing settings.** That takes one more search for each such setting. A search gives up after 1,000
 million units of work, which takes a few seconds and covers about 5 million partial routes at most.
 If one does, the route in hand stands, with its note, and the remaining settings are still tried.
 That can happen on a map that's built like a puzzle, or on one with hundreds of screens whose Back
@@ -250,16 +266,17 @@ versions that are unrelated or near copies, and follows the articles' text.
   such as "Turn on", is the right one.
 - Adding `where` lines changes neither a route nor the reason for having none. That includes maps
   whose screens share most of their controls.
-- A route is found when there is one, and it's the best, unless the greedy search was needed. Even
-  then, it needs each other setting that it changes, within the limit above.
+- A route is found when there is one, and it's the best, within the limits under "Tasks". Tasks of
+  that size are compared with a formula for the best route in a tree. A longer task's route still
+  needs each other setting that it changes.
 - A reader who leaves out a switch, checkbox or list that's already right still does the task.
 - The other reasons for having no route are true, and a box that's named is in the way.
 - Settings on one screen are made in the task's order. In a tree of screens whose controls wait only
   for their neighbors, that's compared with every order of the route's steps, and in other maps,
   with every move of one setting's step. It falls short in the two known limits above.
 
-**Only tested, on a fixed sample.** A task with many settings gets a greedy search, whose routes may
-not be the best. The tests fail if these figures grow, but other maps can do worse: trees like
+**Only tested, on a fixed sample.** A longer task may keep the greedy search's route, which may not
+be the best. The tests of that search fail if these figures grow, but other maps can do worse: trees like
 these have reached 1.38 times the best, and a task that puts back 30 other settings 1.62 times.
 
 | Maps | Length of all routes | Worst route | Avoidable changes to other settings |

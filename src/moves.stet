@@ -22,6 +22,18 @@ pub data Move {
   side_effect: Text?,   // That setting, if the task doesn't list it.
 }
 
+pub fn Move.opens_or_saves(self) -> Bool { @action.opens is not none or @action.saves }
+
+// Whether all changes have to be saved before this move, given whether they have to be after it.
+// Returns none if its own change would be lost or left unsaved.
+pub fn Move.must_be_saved_before(self, after: Bool) -> Bool? {
+  ends_saved = after or not @keeps_changes
+  if ends_saved and @leaves_unsaved { none } else { ends_saved and not @action.saves }
+}
+
+// How many of a route's steps change a setting that the task doesn't list, and how many it has.
+pub type Cost = (Int, Int)
+
 pub data Puzzle {
   // The search ranks equally good routes by this order, starting with their last steps.
   moves: List<Move>,
@@ -29,6 +41,13 @@ pub data Puzzle {
   start: Size,
   assumed: Facts,
   goals: Facts,  // A goal's number is its position in the task.
+}
+
+// The facts that can't be made without changing a setting that the task doesn't list.
+pub fn Puzzle.side_effects(self) -> Facts { @made_by(move => move.side_effect is not none) }
+
+pub fn Puzzle.made_by(self, is_wanted: fn(Move) -> Bool) -> Facts {
+  BitSet.of(@moves.filter_map(move => if is_wanted(move) { move.achieves } else { none }))
 }
 
 // Numbers the facts that a route could need, which are the goals and what the moves require.

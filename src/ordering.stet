@@ -88,7 +88,7 @@ fn Sequence.try_move(edit self, version: Version, task: Task, from: Int, directi
 }
 
 // How many of the steps change a setting that the task doesn't list, for some reader.
-fn other_changes(version: Version, task: Task, steps: [Action]) -> Int {
+pub fn other_changes(version: Version, task: Task, steps: [Action]) -> Int {
   var certain = version.assumed, count = 0
   for step in steps {
     change = step.sets else continue

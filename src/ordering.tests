@@ -107,17 +107,17 @@ fn with_one_goal_moved(app: App, job: Job, steps: [Text]) -> List<List<Text>> {
   routes
 }
 
-// The planner's route, and the one that it would give if it had to fall back on the greedy search.
-fn both_routes(app: App, job: Job) -> List<List<Text>> {
+// The planner's route, and those that it could give if the exact search gave up.
+fn routes_for(app: App, job: Job) -> List<List<Text>> {
   (version, task) = samples.parsed(app, job)
   best = planner.find_route(version, task) catch _ { return [] }
   puzzle = moves.puzzle_for(version, task) else panic("there's a route")
   :found(greedy) =
     search.search(puzzle, Reach(puzzle), :greedy, 1_000_000_000) else panic("there's a route")
 
-  [best, in_task_order(version, task, greedy.steps)].map(
-    steps => steps.map(step => wording.step(step))
-  )
+  improved = search.improve(greedy, (100, 100), puzzle, 1_000_000_000) else panic("there's a route")
+  others = [greedy, improved].map(found => in_task_order(version, task, found.steps))
+  ([best] + others).map(steps => steps.map(step => wording.step(step)))
 }
 
 test "in a tree of screens, no order of a route's steps is nearer to the task's" (seed: u64) {
@@ -125,7 +125,7 @@ test "in a tree of screens, no order of a route's steps is nearer to the task's"
   for _ in 0..10 {
     app = trees.random_app(edit rng, 3, 7)
     job = trees.random_job(edit rng, app, 4)
-    for steps in both_routes(app, job) {
+    for steps in routes_for(app, job) {
       expect not is_bettered(app, job, steps, app.orders_of(job, steps))
     }
   }
@@ -137,7 +137,7 @@ test "nor is any where some of the tree's switches are boxes" (seed: u64) {
     var app = trees.random_app(edit rng, 3, 7)
     var job = trees.random_job(edit rng, app, 4)
     trees.make_boxes(edit rng, edit app, edit job)
-    for steps in both_routes(app, job) {
+    for steps in routes_for(app, job) {
       expect not is_bettered(app, job, steps, app.orders_of(job, steps))
     }
   }
@@ -157,7 +157,7 @@ test "where boxes reveal controls on any screen, moving a goal's step gets no ne
       continue
     }
 
-    for steps in both_routes(app, job) {
+    for steps in routes_for(app, job) {
       expect not is_bettered(app, job, steps, with_one_goal_moved(app, job, steps))
     }
   }
@@ -167,7 +167,7 @@ test "in any map, moving a goal's step brings a route no nearer to the task's or
   var rng = random.new(seed)
   for round in 0..200 {
     (app, job) = mazes.random_case(edit rng, has_boxes: round % 2 == 1)
-    for steps in both_routes(app, job) {
+    for steps in routes_for(app, job) {
       expect not is_bettered(app, job, steps, with_one_goal_moved(app, job, steps))
     }
   }

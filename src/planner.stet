@@ -20,6 +20,7 @@ pub type NoRoute =
 // Finding a route is hard in general, so each search has to stop somewhere.
 const exact_effort = 50_000_000
 const greedy_effort = 1_000_000_000
+const improving_effort = 10_000_000
 
 pub fn NoRoute.reason(self) -> Text {
   match self {
@@ -94,15 +95,24 @@ fn propose(version: Version, task: Task, is_probe: Bool = false) -> List<Action>
   }
 
   var answer = search.search(puzzle, reachable, :exact, exact_effort)
-  if answer is :gave_up {
+  is_greedy = answer is :gave_up
+  if is_greedy {
     answer = search.search(puzzle, reachable, :greedy, greedy_effort, is_probe)
   }
 
-  match answer {
-    :found(proposed) => ordering.in_task_order(version, task, proposed.steps)
+  proposed = match answer {
+    :found(found) => found
     :impossible => fail NoRoute.no_order
     :gave_up => fail NoRoute.too_tangled
   }
+
+  steps = ordering.in_task_order(version, task, proposed.steps)
+  if not is_greedy or is_probe { return steps }
+
+  // Each search settles ties in its own way, so a route gives way only to one that costs less.
+  cost = (ordering.other_changes(version, task, steps), steps.size)
+  better = search.improve(proposed, cost, puzzle, improving_effort) else return steps
+  ordering.in_task_order(version, task, better.steps)
 }
 
 fn why_unmet(version: Version, task: Task, goal: Fact) -> NoRoute {

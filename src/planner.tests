@@ -342,6 +342,43 @@ test "in a tree, a dozen settings get the best route, whatever reveals them" (se
   expect cost_of_route(app, job) == trees.least_cost(app, job)
 }
 
+test "the longest tasks that README.md promises the best route for get it" {
+  var rng = random.new(each(1, 2, 3))
+  (page_count, goal_count) = each((25, 12), (100, 12), (300, 10))
+  var app = trees.random_app(edit rng, page_count, 0)
+  job = trees.add_hidden_goals(edit rng, edit app, goal_count, 3)
+  expect cost_of_route(app, job) == trees.least_cost(app, job)
+}
+
+test "seven settings get the best route when one has a second control, behind another switch" {
+  var rng = random.new(1)
+  for _ in 0..10 {
+    var app = trees.random_app(edit rng, 25, 0)
+    var job = trees.add_hidden_goals(edit rng, edit app, 6, 1)
+    sets = model.Position { setting: app.values.size, value: :on }
+    app.values.push([:on, :off])
+    job.goals.push(sets)
+
+    // A route uses just one of them, so the best is the better of those in two simpler trees.
+    var costs = List<model.Cost>(), with_both = copy app
+    for at in rng.sample(List.filled_by(25, at => at), 2) {
+      reveals = model.Position { setting: with_both.values.size, value: :on }
+      controls: List<model.Control> = [
+        model.Control { label: "Reveal", kind: :switch(reveals) },
+        model.Control { label: "Either", kind: :switch(sets), shown_when: [reveals] },
+      ]
+
+      with_both.values.push([:on, :off])
+      with_both.pages[at].controls.extend(controls)
+      var with_one = copy app
+      with_one.pages[at].controls.extend(controls)
+      costs.push(trees.least_cost(with_one, job))
+    }
+
+    expect cost_of_route(with_both, job) == costs.min()
+  }
+}
+
 test "in 50 trees of 25 screens, seven settings behind a switch each get the best route" {
   var rng = random.new(1), too_long = 0
   for _ in 0..50 {

@@ -6,7 +6,12 @@ import ./moves { Facts, Move, Puzzle }
 // For each screen and fact in reach, the facts that one way of getting there has to bring about.
 pub type Reach { screens: Map<Size, Facts>, facts: Map<Size, Facts> }
 
-pub fn Reach.new(puzzle: Puzzle) -> Reach {
+pub fn Reach.new(puzzle: Puzzle) -> Reach { spread(puzzle, keep_smaller) }
+
+// The same, but with just the facts that every way of getting there has to bring about.
+pub fn Reach.unavoidable(puzzle: Puzzle) -> Reach { spread(puzzle, keep_shared) }
+
+fn spread(puzzle: Puzzle, improve: fn(edit Map<Size, Facts>, Size, Facts) -> Bool) -> Reach {
   var reach = Reach { screens: Map(), facts: Map() }, has_improved = true
   reach.screens[puzzle.start] = BitSet.new()
   for fact in puzzle.assumed.list() { reach.facts[fact] = BitSet.new() }
@@ -26,9 +31,16 @@ pub fn Reach.new(puzzle: Puzzle) -> Reach {
   reach
 }
 
-fn improve(edit known: Map<Size, Facts>, key: Size, work: Facts) -> Bool {
+fn keep_smaller(edit known: Map<Size, Facts>, key: Size, work: Facts) -> Bool {
   if known.get(key) is some(best) and best.count() <= work.count() { return false }
   known[key] = work
+  true
+}
+
+fn keep_shared(edit known: Map<Size, Facts>, key: Size, work: Facts) -> Bool {
+  edit shared = known.get(key) else return keep_smaller(edit known, key, work)
+  if work.has_all(shared) { return false }
+  shared.retain_all(work)
   true
 }
 

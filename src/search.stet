@@ -3,7 +3,8 @@
 // Going backward, a setting only enters the search when some step needs it, so the many switches
 // that have nothing to do with the task cost nothing. It also means that the route relies on no
 // starting value but those that the map assumes.
-import ./moves { Facts, Move, Puzzle }
+import ./estimate
+import ./moves { Cost, Facts, Move, Puzzle }
 import ./reach { Reach }
 import ./screens { Action }
 
@@ -17,7 +18,8 @@ data Need {
 // The last part of a route.
 data Tail {
   need: Need,
-  work_left: Int = 0,  // A greedy search's estimate of how many settings remain to be made.
+  // An estimate of the settings that remain to be made, or in `best_below` the steps.
+  work_left: Int = 0,
   penalties: Int = 0,  // Its side effects, and a greedy search's changes that left as much to do.
   step_count: Int = 0,
   link: Link? = none,  // This is none for the tail that has no steps.
@@ -41,6 +43,7 @@ pub type Answer = found(Route) | impossible | gave_up
 // Effort is counted and not timed, so that every machine writes the same articles. One unit is a
 // comparison of two needs, and a tail costs more since it takes memory.
 const effort_per_tail = 200
+const effort_per_estimated_fact = 20
 
 // A probe only asks whether there's a route, so it spends no time on improving one.
 pub fn search(
@@ -82,29 +85,125 @@ fn without_needless_changes(take route: Route, puzzle: Puzzle, max_effort: Int) 
 
 // A greedy search, for a route that changes no unlisted settings but these.
 fn search_changing_only(settings: [Text], puzzle: Puzzle, max_effort: Int) -> Answer {
-  allowed = puzzle.moves.filter(move => move.side_effect.map(name => settings.has(name)) else true)
-  limited = Puzzle { ..puzzle, moves: allowed }
+  limited = changing_only(settings, puzzle)
   work_backward(limited, Reach(limited), :greedy, max_effort)
 }
 
-fn work_backward(puzzle: Puzzle, reachable: Reach, strategy: Strategy, max_effort: Int) -> Answer {
-  var arriving = List.filled(puzzle.screen_count, List<Size>()), every_move = List<Size>()
-  for index, move in puzzle.moves {
-    if not reachable.allows(move) { continue }
-    arriving[move.to].push(index)
-    every_move.push(index)
+fn changing_only(settings: [Text], puzzle: Puzzle) -> Puzzle {
+  allowed = puzzle.moves.filter(move => move.side_effect.map(name => settings.has(name)) else true)
+  Puzzle { ..puzzle, moves: allowed }
+}
+
+// Returns a route that costs less than a greedy one, if it finds one. Given enough effort that's
+// the best route, unless the best would break rule 6.
+pub fn improve(greedy: Route, to_beat: Cost, puzzle: Puzzle, max_effort: Int) -> Route? {
+  forced = try Reach.unavoidable(puzzle).work_for(puzzle.start, puzzle.goals)
+  has_choice = forced.count_shared(puzzle.side_effects()) < to_beat.0
+  if has_choice
+      and best_below(to_beat, puzzle, max_effort) is some(best)
+      and (greedy.changed.has_all(best.changed) or needs_each_change(best, puzzle, max_effort)) {
+    return best
   }
 
+  // This is easier, since no shortcut that changes some other setting spoils the estimates.
+  best_below(to_beat, changing_only(greedy.changed.keys(), puzzle), max_effort)
+}
+
+// A route with the fewest side effects may not, if doing without one setting means changing another
+// several times.
+fn needs_each_change(route: Route, puzzle: Puzzle, max_effort: Int) -> Bool {
+  route.changed.all(setting => {
+    rest = route.changed.keys().filter(other => other != setting)
+    search_changing_only(rest, puzzle, max_effort) is :impossible
+  })
+}
+
+// An A* search, which takes first the tail whose whole route could have the fewest steps. It then
+// goes on for fewer side effects, since it can use up its effort just to learn that there are none
+// to be spared.
+fn best_below(take to_beat: Cost, puzzle: Puzzle, max_effort: Int) -> Route? {
+  estimator = try estimate.estimator_for(puzzle)
+  options = Options(puzzle, Reach(puzzle))
+  var queue = Heap<Prospect>(), expanded = List<Tail>(), effort = 0
+  var cheapest = Map<(Size?, Bool, List<u64>), Cost>(), best: Route? = none
+  queue.push(Prospect { tail: Tail { need: finish_of(puzzle) }, least_cost: (0, 0) }, is_shorter)
+
+  while effort <= max_effort and queue.pop(is_shorter) is some(prospect) {
+    if prospect.least_cost >= to_beat { continue }
+    tail = prospect.tail
+    if is_met_at_start(puzzle, tail.need) {
+      best = route_of(puzzle, expanded, tail)
+      to_beat = (tail.penalties, tail.step_count)
+      continue
+    }
+
+    for index in options.before(tail.need) {
+      move = puzzle.moves[index]
+      need = need_before(move, tail.need) else continue
+      effort += effort_per_tail + effort_per_estimated_fact * need.facts.count()
+      left = estimator.least_cost(move.from, need.facts, need.must_be_saved) else continue
+      penalties = tail.penalties + if move.side_effect is none { 0 } else { 1 }
+      step_count = tail.step_count + 1
+      least_cost = (penalties + left.0, step_count + left.1)
+      key = (need.screen, need.must_be_saved, copy need.facts.key())
+      if least_cost >= (cheapest.get(key) else to_beat) { continue }
+
+      cheapest[key] = least_cost
+      link = Link { move: index, rest: expanded.size }
+      longer = Tail { need, work_left: left.1, penalties, step_count, link }
+      queue.push(Prospect { tail: longer, least_cost }, is_shorter)
+    }
+
+    expanded.push(tail)
+  }
+
+  best
+}
+
+// A tail, and the least that a whole route which ends with it could cost.
+data Prospect { tail: Tail, least_cost: Cost }
+
+fn is_shorter(a: Prospect, b: Prospect) -> Bool {
+  if a.least_cost.1 == b.least_cost.1 {
+    is_better(a.tail, b.tail)
+  } else {
+    a.least_cost.1 < b.least_cost.1
+  }
+}
+
+// The moves that are in reach, by their numbers.
+type Options { arriving: List<List<Size>>, all: List<Size> = [] }
+
+fn Options.new(puzzle: Puzzle, reachable: Reach) -> Options {
+  var options = Options { arriving: List.filled(puzzle.screen_count, List<Size>()) }
+  for index, move in puzzle.moves {
+    if not reachable.allows(move) { continue }
+    options.arriving[move.to].push(index)
+    options.all.push(index)
+  }
+
+  options
+}
+
+fn Options.before(self, need: Need) -> [Size] {
+  if need.screen is some(screen) { @arriving[screen] } else { @all }
+}
+
+fn finish_of(puzzle: Puzzle) -> Need {
+  Need { screen: none, facts: puzzle.goals, must_be_saved: true }
+}
+
+fn work_backward(puzzle: Puzzle, reachable: Reach, strategy: Strategy, max_effort: Int) -> Answer {
+  options = Options(puzzle, reachable)
   var queue = Heap<Tail>(), expanded = List<Tail>(), seen = Seen {}, tail_count = 0
-  finish = Need { screen: none, facts: puzzle.goals, must_be_saved: true }
-  queue.push(Tail { need: finish }, is_better)
+  queue.push(Tail { need: finish_of(puzzle) }, is_better)
 
   while queue.pop(is_better) is some(tail) {
     if is_met_at_start(puzzle, tail.need) { return :found(route_of(puzzle, expanded, tail)) }
     if seen.comparisons + tail_count * effort_per_tail > max_effort { return :gave_up }
     if not seen.add(tail.need) { continue }
 
-    for index in if tail.need.screen is some(screen) { arriving[screen] } else { every_move } {
+    for index in options.before(tail.need) {
       move = puzzle.moves[index]
       need = need_before(move, tail.need) else continue
       work_left = match strategy {
@@ -146,8 +245,8 @@ fn is_met_at_start(puzzle: Puzzle, need: Need) -> Bool {
 // Returns what has to be true before a move for `after` to be true after it, or none if the move
 // can't bring that about or does nothing toward it.
 fn need_before(move: Move, after: Need) -> Need? {
-  ends_saved = after.must_be_saved or not move.keeps_changes
-  if move.undoes.has_any(after.facts) or (ends_saved and move.leaves_unsaved) { return none }
+  must_be_saved = try move.must_be_saved_before(after.must_be_saved)
+  if move.undoes.has_any(after.facts) { return none }
 
   helps = (move.achieves is some(fact) and after.facts.has(fact))
     or (move.action.opens is not none and after.screen is not none)
@@ -159,7 +258,7 @@ fn need_before(move: Move, after: Need) -> Need? {
   facts.add_all(move.requires)
   if facts.has_any(move.excludes) { return none }
 
-  Need { screen: move.from, facts, must_be_saved: ends_saved and not move.action.saves }
+  Need { screen: move.from, facts, must_be_saved }
 }
 
 // The needs that have been expanded.
@@ -185,9 +284,7 @@ fn route_of(puzzle: Puzzle, expanded: [Tail], whole: Tail) -> Route {
 
     // A greedy search may choose a step before it knows that an earlier one does the same.
     is_news = move.achieves is some(fact) and not holding.has(fact)
-    if is_news or move.action.saves or move.action.opens is not none {
-      route.steps.push(move.action)
-    }
+    if is_news or move.opens_or_saves() { route.steps.push(move.action) }
 
     if is_news and move.side_effect is some(setting) { route.changed.add(setting) }
     holding.remove_all(move.undoes)

@@ -103,6 +103,86 @@ test "where most buttons change a setting, a greedy route needs each that it cha
   }
 }
 
+// Whatever it has to beat, the guided search finds the best route if that costs less, and else
+// none.
+fn expect_best_below(app: App, job: Job) {
+  (version, task) = samples.parsed(app, job)
+  puzzle = puzzle_of(version, task) else return
+  least = app.least_cost(job) else {
+    expect best_below((100, 100), puzzle, 1_000_000_000) is none
+    return
+  }
+
+  expect best_below(least, puzzle, 1_000_000_000) is none
+  for to_beat in [(least.0, least.1 + 1), (least.0 + 1, 0), (100, 100)] {
+    best = best_below(to_beat, puzzle, 1_000_000_000) else panic("the model found a route")
+    expect app.follow(job, best.steps.map(step => wording.step(step))) == least
+  }
+}
+
+test "in any map, the guided search's estimates never hide the best route" (seed: u64) {
+  var rng = random.new(seed)
+  for round in 0..100 {
+    (app, job) = mazes.random_case(edit rng, has_boxes: round % 2 == 1)
+    expect_best_below(app, job)
+  }
+}
+
+test "nor do they with dialogs inside others, shared controls or buttons that change settings" (
+  seed: u64,
+) {
+  var rng = random.new(seed)
+  for _ in 0..3 {
+    tree = trees.random_app(edit rng, 4, 3)
+    job = trees.random_job(edit rng, tree, 3)
+    expect_best_below(mazes.with_discards(edit rng, trees.with_nested_dialogs(tree)), job)
+    expect_best_below(trees.with_tolls(edit rng, tree), job)
+    (app, toolbar_job) = mazes.random_case_with_toolbar(edit rng)
+    expect_best_below(app, toolbar_job)
+  }
+}
+
+test "an improved route costs less, and still needs each other setting that it changes" (
+  seed: u64,
+) {
+  var rng = random.new(seed)
+  for _ in 0..5 {
+    tree = trees.random_app(edit rng, 4, 3)
+    job = trees.random_job(edit rng, tree, 3)
+    app = trees.with_tolls(edit rng, tree)
+    (version, task) = samples.parsed(app, job)
+    puzzle = puzzle_of(version, task) else panic("it's for staff")
+    :found(greedy) = search(puzzle, Reach(puzzle), :greedy, 1_000_000_000) else panic("no route")
+    cost = app.follow(job, greedy.steps.map(step => wording.step(step))) else panic("it works")
+    better = improve(greedy, cost, puzzle, 1_000_000_000) else continue
+    words = better.steps.map(step => wording.step(step))
+    expect app.follow(job, words) is some(less) and less < cost
+    expect app.needless_changes(job, words) == []
+  }
+}
+
+test "a greedy route isn't traded for one with fewer changes that changes a second setting" {
+  version = version_of("""
+    screen "Home"
+      button "Short" sets tips to off opens "Skipped"
+      button "Long" sets view to list opens "List"
+    screen "Skipped"
+      button "Done" sets view to list opens "Options"
+    screen "List"
+      button "Next" sets view to grid opens "Grid"
+    screen "Grid"
+      button "Finish" sets view to list opens "Options"
+    screen "Options"
+      switch "Macros" sets macros
+    """)
+
+  puzzle = moves.puzzle_for(version, task_of("macros on")) else panic("it's for staff")
+  :found(greedy) = search(puzzle, Reach(puzzle), :greedy, 1_000_000) else panic("no route")
+  expect greedy.steps.map(step => step.label) == ["Long", "Next", "Finish", "Macros"]
+  expect best_below((3, 4), puzzle, 1_000_000)?.steps.size == 3
+  expect improve(greedy, (3, 4), puzzle, 1_000_000) is none
+}
+
 // How some greedy routes compare with the best ones.
 data Shortfall { percent_in_all: Int, percent_at_worst: Int, avoidable_changes: Int }
 
