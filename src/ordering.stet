@@ -7,7 +7,11 @@ import ./screens { Action, Fact, Version }
 import ./task_list { Task }
 
 // Where a step is taken, and the position in the task of the goal that it's the last to make.
-data Place { screen: Text, goal: Size? = none }
+data Place {
+  screen: Text,
+  goal: Size? = none,
+  has_strayed: Bool = false,  // A move has put it on some other screen.
+}
 
 type Sequence { steps: List<Action>, places: List<Place> }
 
@@ -68,7 +72,7 @@ fn Sequence.try_move(edit self, version: Version, task: Task, from: Int, directi
 
     if is_improvement {
       var moved = @with_moved(moving, to, direction)
-      relocate(version, edit moved.steps)
+      moved.relocate(version)
       if route.is_valid(version, task, moved.steps)
           and other_changes(version, task, moved.steps) <= other_changes(version, task, @steps) {
         self = moved
@@ -109,12 +113,16 @@ fn Sequence.with_moved(self, moving: [Int], to: Int, direction: Int) -> Sequence
 // Moving a step can put it, or those that it passes, on another screen that has the same control.
 // Each takes that control's `where` text, so that those texts don't decide whether the move is
 // valid.
-fn relocate(version: Version, edit steps: [Action]) {
-  var at = version.start
-  for edit step in steps {
-    screen = version.screens.get(at) else panic("a map has each screen that it opens")
-    step.location = screen.location_of(step)
-    if step.opens is some(next) { at = next }
+fn Sequence.relocate(edit self, version: Version) {
+  var name = version.start
+  for at, edit step in @steps {
+    if name != @places[at].screen { @places[at].has_strayed = true }
+    if @places[at].has_strayed {
+      screen = version.screens.get(name) else panic("a map has each screen that it opens")
+      step.location = screen.location_of(step)
+    }
+
+    if step.opens is some(next) { name = next }
   }
 }
 
