@@ -42,7 +42,8 @@ None.
   one, versions share a passage only if they agree on all of it.
 - One shared step between two branches is repeated inside a single branch instead.
 - If a version's `assume` lines already meet a task, the article says that there's nothing to do.
-  They never meet a line that gives something to type.
+  They never meet a line that gives something to type. But where the first screen is for
+  administrators, staff get no steps, whatever is assumed.
 - `leave SETTING filled`, without quotes, lists a box but gives nothing to type. So an `assume` line
   can meet it, and otherwise the version has no steps, even if the box has `asks`.
 - If an unlisted box stops a route, the author hears of that box, even if an administrator could go

@@ -32,10 +32,11 @@ writes the articles), 2 for a mistake in the input (nothing is written), and 3 i
 
 ## Maps
 A folder holds one `.map` file for each version, and one or more `.tasks` files, all in UTF-8. See
-example/. Indenting is optional. A `#` starts a comment at the start of a line, or after a blank or a
-closing quote. Directly after a word, as in `tray#2`, it's a mistake. Labels go in double quotes,
-with `""` for a quote inside one. Settings, values and task ids are names that you make up, from a-z,
-0-9, `-` and `_`. Give a setting the same name in every version, whatever its control is called there.
+example/. Indenting is optional. A `#` starts a comment at the start of a line, or after a blank or
+a closing quote. Directly after a word, as in `tray#2`, it's a mistake. Labels go in double quotes,
+with `""` for a quote inside one. Settings, values and task ids are names that you make up, from
+a-z, 0-9, `-` and `_`. Give a setting the same name in every version, whatever its control is called
+there.
 
     version "Postbox 2024"
     assume tips is on                     # true at the start for every reader
@@ -60,8 +61,9 @@ with `""` for a quote inside one. Settings, values and task ids are names that y
 - A `button`, `menu` or `tab` may have `sets`, `saves` and `opens`, in that order. Routes use only
   what's in the map, so include Back and Close buttons.
 - One that throws away unsaved changes says `discards`, where `saves` would go. With `sets` or
-  `saves`, that's a mistake. A button labeled exactly `Cancel`, with neither, discards without saying
-  so, and **no other label does.** A route uses such a control only while no change is unsaved.
+  `saves`, that's a mistake. A button labeled exactly `Cancel`, with neither, discards without
+  saying so, and **no other label does.** A route uses such a control only while no change is
+  unsaved.
 - Any control or option may end with `when a is on and b is dark`. It's visible only then.
 - On a screen with a control that `saves`, a route saves its changes before it leaves or ends. In
   a dialog it may wait longer, as below.
@@ -87,7 +89,8 @@ with no warning.
   It saves before it ends, before it opens any other screen, and before a control that discards.
 
 For a dialog inside another, whose changes last only if the outer OK follows, put both `in` one
-dialog, and **give `saves` to the outer OK alone.** If the inner one had it, the steps would end there.
+dialog, and **give `saves` to the outer OK alone.** If the inner one had it, the steps would end
+there.
 
     screen "Options" in "Options"
       button "Advanced" opens "Advanced"
@@ -135,15 +138,16 @@ switches in all. Other maps can do worse.
 | 300 | 12 | 48 | a tree | 94 of 100 |
 
 Once a task has more than about a dozen switches, it gets a greedy search, and then a second search
-looks for a better route. Even if that gives up, the route needs each other setting that it changes: no
-route does the task while changing only the rest of them, or fewer. That comes first, so it may
+looks for a better route. Even if that gives up, the route needs each other setting that it changes:
+no route does the task while changing only the rest of them, or fewer. That comes first, so it may
 change one setting three times in place of two settings once each.
 
-**The limit on sparing settings.** That takes one more search for each such setting. A search gives up after 1,000
-million units of work, which takes a few seconds and covers about 5 million partial routes at most.
-If one does, the route in hand stands, with its note, and the remaining settings are still tried.
-That can happen on a map that's built like a puzzle, or on one with hundreds of screens whose Back
-buttons change settings or wait for boxes, where a task of 100 settings can take a minute.
+**The limit on sparing settings.** That takes one more search for each such setting. A search gives
+up after 1,000 million units of work, which takes a few seconds and covers about 5 million partial
+routes at most. If one does, the route in hand stands, with its note, and the remaining settings are
+still tried. That can happen on a map that's built like a puzzle, or on one with hundreds of screens
+whose Back buttons change settings or wait for boxes, where a task of 100 settings can take a
+minute. So can one of 50, where some OK buttons wait for a password.
 
 ## Text boxes
 See the task `mail-account` in example/.
@@ -201,6 +205,20 @@ Those steps become `At the top right, click **Settings**.` and
 - It never changes the route, and can't tell apart two controls that would get the same words.
 - Versions share a step only if they give its control the same text, or none.
 
+## Traps for authors
+Each of these can hurt a reader, and gives exit 0 with no note. So do a wizard without `in` and two
+boxes that share a setting, as above.
+- **Listing a protection can get it turned off.** A route may change a listed setting freely on the
+  way. With `leave firewall on`, it may turn the firewall off to reveal a control and then on again,
+  just to save a step, and a reader who stops partway has no firewall. If the map assumes that it's
+  on, leave that line out, and turning it off counts as a change to another setting.
+- **Leave out a button that changes several settings,** such as "Restore defaults". A map can give
+  it only one `sets`, so it may be chosen over a harmless switch, and undo earlier steps.
+- **Two lists on a screen may have the same label,** if their options differ, and their steps then
+  name the same list. Give each a `where` line.
+- **A `where` text that begins like a list or a heading reshapes its step.** Write `2\. Server` and
+  `\# of copies`, or the first becomes a nested item, and the second a heading without its `#`.
+
 ## Known limits
 Both of these are rare, and the steps still do the task.
 - Two settings on a screen can stay out of the task's order, at no gain, where a control waits for a
@@ -224,7 +242,7 @@ whatever their settings were, provided that they fit the map's `assume` lines:
   steps end. Any other change is saved if its own screen has a control that `saves`. Finding which
   screens have one is only tested.
 - No control that discards is used while a change is unsaved. Finding which controls discard,
-  including Cancel buttons, is only tested.
+  including Cancel buttons, and refusing one that also `saves`, is only tested.
 
 A route that failed this check would stop the program before its article was written.
 
@@ -276,8 +294,8 @@ versions that are unrelated or near copies, and follows the articles' text.
   with every move of one setting's step. It falls short in the two known limits above.
 
 **Only tested, on a fixed sample.** A longer task may keep the greedy search's route, which may not
-be the best. The tests of that search fail if these figures grow, but other maps can do worse: trees like
-these have reached 1.38 times the best, and a task that puts back 30 other settings 1.62 times.
+be the best. The tests of that search fail if these figures grow, but other maps can do worse: trees
+like these have reached 1.38 times the best, and a task that puts back 30 other settings 1.62 times.
 
 | Maps | Length of all routes | Worst route | Avoidable changes to other settings |
 |-|-|-|-|
