@@ -2,6 +2,10 @@
 import tasks
 import server/scenarios { CommandResult, check_all_or_nothing, read_file, run_command, write_file }
 
+// What an article says after where to start, and what it says if any of its steps types.
+const advice = "If a switch, checkbox or list is already as a step says, leave it and go on."
+const typing_advice = "{advice} Before you type in a box, delete what's in it."
+
 const first_map = "version \"One\"\nscreen \"Home\"\nswitch \"Sounds\" sets sounds\n"
 const quiet_task = "task quiet \"Be quiet\"\nleave sounds off\n"
 
@@ -10,7 +14,7 @@ const quiet_article = """
 
   These steps are for **One**.
 
-  Start on the **Home** screen. If a switch, checkbox or list is already as a step says, leave it and go on.
+  Start on the **Home** screen. {advice}
 
   1. Turn off **Sounds**.
 
@@ -191,7 +195,7 @@ test "someone who has the dark theme already isn't told to leave out the click t
 
     write_file("in/desk.tasks", "task night \"Night\"\nleave theme dark\nleave sounds off")
     expect run_command("show in night").stdout.ends_with("""
-      If a switch, checkbox or list is already as a step says, leave it and go on.
+      {advice}
 
       1. Open the **View** menu.
       2. Click **Dark theme**.
@@ -234,7 +238,7 @@ test "a wizard's steps go on to Finish" with scenarios {
 
       These steps are for **Postbox 2026**.
 
-      Start on the **Inbox** screen. If a switch, checkbox or list is already as a step says, leave it and go on.
+      Start on the **Inbox** screen. {advice}
 
       1. Click **Set up sync**.
       2. Select the **Sync calendar** checkbox.
@@ -302,7 +306,7 @@ test "tabs in one dialog are saved together, and other tabs one by one" with sce
 
       These steps are for **Postbox 2024** and **Postbox 2026**.
 
-      Start on the **Inbox** screen. If a switch, checkbox or list is already as a step says, leave it and go on.
+      Start on the **Inbox** screen. {advice}
 
       1. Click **Options**.
       2. Select the **Work offline** checkbox.
@@ -344,7 +348,7 @@ test "one dialog is saved before another is opened" with scenarios {
 
       These steps are for **Postbox 2026**.
 
-      Start on the **Inbox** screen. If a switch, checkbox or list is already as a step says, leave it and go on.
+      Start on the **Inbox** screen. {advice}
 
       1. Click **Options**.
       2. Select the **Mail** tab.
@@ -393,7 +397,7 @@ test "a long task that has to change one other setting changes no second one" wi
 
       These steps are for **Sheets 9**.
 
-      Start on the **Home** screen. If a switch, checkbox or list is already as a step says, leave it and go on.
+      Start on the **Home** screen. {advice}
 
       1. Click **Advanced**.
       {numbers.map(n => "{n + 1}. Turn on **S{n}**.").join("\n")}
@@ -456,7 +460,7 @@ test "a box is emptied, unless a list or an assumption gives that value" with sc
 
       In **Web 3**, this is already so, and there's nothing to do.
 
-      Start on the **Home** screen. If a switch, checkbox or list is already as a step says, leave it and go on.
+      Start on the **Home** screen. {advice}
 
       1. Follow the steps for your version.
          - In **Web 1**:
@@ -540,8 +544,6 @@ test "steps that type are made in the task's order, and shared where they agree"
     expect show_with([older, newer], task) == CommandResult { stdout }
   })
 }
-
-const typing_advice = "If a switch, checkbox or list is already as a step says, leave it and go on. Before you type in a box, delete what's in it."
 
 test "exact text is shown as code, and an `ask` line's words as plain text" with scenarios {
   with_tool(() => {
@@ -669,7 +671,7 @@ test "a route goes round the boxes that its task doesn't list" with scenarios {
 
       These steps are for **Chat 4**.
 
-      Start on the **Home** screen. If a switch, checkbox or list is already as a step says, leave it and go on.
+      Start on the **Home** screen. {advice}
 
       1. Open the **More** menu.
       2. Click **Settings**.
@@ -746,7 +748,7 @@ test "a step says where its control is, if the map does" with scenarios {
 
       These steps are for **Postbox 2024**.
 
-      Start on the **Inbox** screen. If a switch, checkbox or list is already as a step says, leave it and go on.
+      Start on the **Inbox** screen. {advice}
 
       1. At the top right, click **Settings**.
       2. Turn off **Play sounds**.
@@ -791,7 +793,7 @@ test "menus, tabs, switches, checkboxes and lists can say where they are" with s
 
       These steps are for **Postbox 2022**.
 
-      Start on the **Inbox** screen. If a switch, checkbox or list is already as a step says, leave it and go on.
+      Start on the **Inbox** screen. {advice}
 
       1. Above your messages, open the **Tools** menu.
       2. On the left, select the **View** tab.
@@ -833,7 +835,7 @@ test "every kind of step in a box says where the box is" with scenarios {
 
       These steps are for **Postbox 2026**.
 
-      Start on the **Account** screen. If a switch, checkbox or list is already as a step says, leave it and go on. Before you type in a box, delete what's in it.
+      Start on the **Account** screen. {typing_advice}
 
       1. At the top, in the **Password** box, type your password.
       2. Beside your picture, in the **Email** box, type your work address.
@@ -881,7 +883,7 @@ test "a `where` text is tidied Markdown, and versions that agree on it share the
 
       These steps are for **Desktop** and **Web**.
 
-      Start on the **Inbox** screen. If a switch, checkbox or list is already as a step says, leave it and go on.
+      Start on the **Inbox** screen. {advice}
 
       1. Follow the steps for your version.
          - In **Desktop**:
@@ -897,69 +899,42 @@ test "a `where` text is tidied Markdown, and versions that agree on it share the
   })
 }
 
-test "a `where` line can't follow a `screen` line" with scenarios {
-  with_tool(() => {
-    map = """
-      version "Postbox 2024"
-      screen "Inbox"
-        button "Settings" opens "General"
-      screen "General"
-        where "At the top right"
-        switch "Night colors" sets theme to dark otherwise light
-      """
+const night_colors = `switch "Night colors" sets theme to dark otherwise light`
 
-    task = "task dark \"Use the dark theme\"\nleave theme dark"
-    expect show_with([map], task)
-      == refusal("0.map:5: `where` has to come directly after a control's line")
-  })
+// These controls follow a header and a screen, so the first is on line 3.
+fn show_dark_theme(controls: Str) -> CommandResult {
+  map = "version \"Postbox 2024\"\nscreen \"General\"\n{controls}"
+  show_with([map], "task dark \"Use the dark theme\"\nleave theme dark")
 }
 
-test "a list's `where` line can't follow its options" with scenarios {
+test "a `where` line can't follow a `screen` line, a list's options or another `where` line"
+    with scenarios {
   with_tool(() => {
-    map = """
-      version "Postbox 2024"
-      screen "General"
-        list "Theme" sets theme
-          option "Light" means light
-          option "Dark" means dark
-          where "At the top right"
-      """
+    (before, after, line) = each(
+      ("button \"Settings\" opens \"More\"\nscreen \"More\"", night_colors, 5),
+      (
+        "list \"Theme\" sets theme\noption \"Light\" means light\noption \"Dark\" means dark",
+        "",
+        6,
+      ),
+      ("{night_colors}\nwhere \"Under Colors\"", "", 5),
+    )
 
-    task = "task dark \"Use the dark theme\"\nleave theme dark"
-    expect show_with([map], task)
-      == refusal("0.map:6: `where` has to come directly after a control's line")
-  })
-}
-
-test "a control can't have two `where` lines" with scenarios {
-  with_tool(() => {
-    map = """
-      version "Postbox 2024"
-      screen "General"
-        switch "Night colors" sets theme to dark otherwise light
-          where "At the top right"
-          where "Under Colors"
-      """
-
-    task = "task dark \"Use the dark theme\"\nleave theme dark"
-    expect show_with([map], task)
-      == refusal("0.map:5: `where` has to come directly after a control's line")
+    expect show_dark_theme("{before}\nwhere \"At the top right\"\n{after}")
+      == refusal("0.map:{line}: `where` has to come directly after a control's line")
   })
 }
 
 test "a `where` text can't hold what an intro can't" with scenarios {
   with_tool(() => {
-    map = """
-      version "Postbox 2024"
-      screen "General"
-        button "Help"
-          where "At the top right"
-        switch "Night colors" sets theme to dark otherwise light
-          where "Next to the < arrow"
+    controls = """
+      button "Help"
+        where "At the top right"
+      {night_colors}
+        where "Next to the < arrow"
       """
 
-    task = "task dark \"Use the dark theme\"\nleave theme dark"
-    expect show_with([map], task) == refusal(
+    expect show_dark_theme(controls) == refusal(
       "0.map:6: a `where` line can't hold `<` (write `&lt;`), or three backticks or tildes in a row"
     )
   })
@@ -1012,7 +987,7 @@ test "a change in a dialog inside another is confirmed with OK, and not Cancel" 
 
       These steps are for **Postbox 2022**.
 
-      Start on the **Inbox** screen. If a switch, checkbox or list is already as a step says, leave it and go on.
+      Start on the **Inbox** screen. {advice}
 
       1. Click **Options**.
       2. Click **Advanced**.
@@ -1052,7 +1027,7 @@ test "a control that discards is used only while nothing is unsaved" with scenar
 
       There are no steps for **Postbox 2022**. Ask the service desk for help.
 
-      Start on the **Inbox** screen. If a switch, checkbox or list is already as a step says, leave it and go on.
+      Start on the **Inbox** screen. {advice}
 
       1. Click **Options**.
       2. Click **Abandon**.
@@ -1178,7 +1153,7 @@ test "a `where` line doesn't change the route where two screens have the same co
 
       These steps are for **Postbox 2024**.
 
-      Start on the **Inbox** screen. If a switch, checkbox or list is already as a step says, leave it and go on.
+      Start on the **Inbox** screen. {advice}
 
       1. At the top right, click **Work offline**.
       2. Click **Settings**.
