@@ -1,7 +1,9 @@
 // Tests `show` and `write` on a simulated machine. What the articles say is tested in end_to_end/.
 import tasks
 import server/scenarios { CommandResult, check_all_or_nothing, read_file, run_command, write_file }
-import ./end_to_end/tool { first_map, quiet_article, quiet_task, refusal, with_quiet_task }
+import ./end_to_end/tool {
+  first_map, quiet_article, quiet_task, refusal, with_folder, with_quiet_task,
+}
 
 test "show prints an article, and ignores files of other kinds" with scenarios {
   with_quiet_task(() => {
@@ -22,6 +24,19 @@ test "what's missing is named" with scenarios {
   })
 }
 
+const two_tasks = "task sync \"Sync your mail\"\nleave sync on\n{quiet_task}"
+
+test "write lists the articles in their tasks' order, and notes one that has no task"
+    with scenarios {
+  with_folder(["{first_map}switch \"Sync\" sets sync"], two_tasks, () => {
+    write_file("out/fax.md", "By hand.\n")
+    expect run_command("write in out") == CommandResult {
+      stdout: "new sync.md\nnew quiet.md\n2 of 2 articles written\n",
+      stderr: "helpmaps: note: fax.md belongs to no task, so it may be out of date\n",
+    }
+  })
+}
+
 test "when a vendor moves a control, only the articles that use it are written again"
     with scenarios {
   with_quiet_task(() => {
@@ -38,6 +53,17 @@ test "when a vendor moves a control, only the articles that use it are written a
       == CommandResult { stdout: "changed sync.md\n1 of 2 articles written\n" }
     expect read_file("out/help/quiet.md") == quiet_article
     expect read_file("out/help/sync.md") == run_command("show in sync").stdout
+  })
+}
+
+test "a dry run lists only the articles that would change" with scenarios {
+  map = "{first_map}tab \"More\" opens \"More\"\nscreen \"More\"\nswitch \"Sync\" sets sync"
+  with_folder([map], two_tasks, () => {
+    write_file("out/sync.md", "old steps")
+    write_file("out/quiet.md", quiet_article)
+    expect run_command("write in out -n")
+      == CommandResult { stdout: "changed sync.md\n1 of 2 articles would be written\n" }
+    expect read_file("out/sync.md") == "old steps"
   })
 }
 

@@ -214,6 +214,23 @@ test "a version has no steps if a box is in the way, or it has none to type in" 
     == CommandResult { exit_code: 1, stdout, stderr }
 }
 
+test "staff hear of a box that would stop even an administrator" with scenarios {
+  map = """
+    version "Vault 2"
+    screen "Home"
+      button "Console" opens "Console"
+    screen "Console" for admins
+      box "Filter" sets filter asks "any filter"
+      switch "Trace" sets trace when filter is empty
+    """
+
+  expect show_with([map], "task trace \"Trace every request\"\nleave trace on") == CommandResult {
+    exit_code: 1,
+    stdout: "# Trace every request\n\nThere are no steps for **Vault 2**. Ask the service desk for help.\n",
+    stderr: "helpmaps: trace: no steps for \"Vault 2\": the box for `filter` has to be emptied, but the task doesn't list it\n",
+  }
+}
+
 test "a box's setting can't be given to a button" with scenarios {
   map = """
     version "Phone 5"

@@ -13,6 +13,18 @@ test "a mistake is reported with its file and line" with scenarios {
   })
 }
 
+test "a switch whose setting has a third value is refused at its own line" with scenarios {
+  map = """
+    version "Postbox 2024"
+    screen "General"
+      switch "Night colors" sets theme to dark otherwise light
+      button "Follow the system" sets theme to auto
+    """
+
+  expect show_with([map], "task dark \"Use the dark theme\"\nleave theme dark")
+    == refusal("1.map:3: this has two positions, but `theme` has more values in this map")
+}
+
 test "an intro that could hide the steps is refused, and nothing is written" with scenarios {
   with_quiet_task(() => {
     (intros, line) =

@@ -185,6 +185,8 @@ test "a stray backtick in a `where` text doesn't spoil the exact text after it" 
     """)
 }
 
+const fly_task = "task fly \"Get ready to fly\"\nleave online off\nleave sync off\nleave sounds off"
+
 test "a `where` line doesn't change the route where two screens have the same controls"
     with scenarios {
   map = """
@@ -214,8 +216,41 @@ test "a `where` line doesn't change the route where two screens have the same co
 
     """
 
-  task = "task fly \"Get ready to fly\"\nleave online off\nleave sync off\nleave sounds off"
-  expect show_with([map], task) == CommandResult { stdout }
+  expect show_with([map], fly_task) == CommandResult { stdout }
+}
+
+test "a step that's moved to another screen says where its control is there" with scenarios {
+  map = """
+    version "Postbox 2024"
+    screen "Inbox"
+      button "Work offline" sets online to off opens "Inbox"
+        where "At the top right"
+      button "Settings" opens "Settings"
+      switch "Sounds" sets sounds
+        where "By the clock"
+    screen "Settings"
+      button "Work offline" sets online to off opens "Inbox"
+        where "At the foot"
+      switch "Sounds" sets sounds
+        where "Under Alerts"
+      switch "Sync" sets sync
+    """
+
+  stdout = """
+    # Get ready to fly
+
+    These steps are for **Postbox 2024**.
+
+    Start on the **Inbox** screen. {advice}
+
+    1. At the top right, click **Work offline**.
+    2. Click **Settings**.
+    3. Turn off **Sync**.
+    4. Under Alerts, turn off **Sounds**.
+
+    """
+
+  expect show_with([map], fly_task) == CommandResult { stdout }
 }
 
 const night_colors = `switch "Night colors" sets theme to dark otherwise light`
