@@ -125,8 +125,7 @@ test "a reader who leaves out the steps that the article lets them still does th
   seed: u64,
 ) {
   var rng = random.new(seed)
-  for round in 0..20 {
-    (app, job) = mazes.random_case(edit rng, has_boxes: round % 2 == 1)
+  for (app, job) in mazes.random_cases(edit rng, 20) {
     markdown = draft_for([app], job).markdown
     steps = read_as("V0", markdown) else continue
     for one in app.for_each_reader() {

@@ -94,6 +94,11 @@ pub fn random_case(edit rng: Rng, has_boxes: Bool) -> (App, Job) {
   (with_boxes(edit rng, app), with_box_goals(edit rng, shorter, values.size))
 }
 
+// Every second one of these has boxes.
+pub fn random_cases(edit rng: Rng, count: Size) -> List<(App, Job)> {
+  List.filled_by(count, at => random_case(edit rng, has_boxes: at % 2 == 1))
+}
+
 const box_count = 2
 const box_values: List<Value> = [:filled, :empty]
 

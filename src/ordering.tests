@@ -1,13 +1,11 @@
 import random
 import ./mazes
 import ./model { App, Change, Job, Position, Walk }
-import ./moves
 import ./planner
-import ./reach { Reach }
-import ./samples { task_of, version_of }
+import ./puzzles { ample_effort, greedy_answer, route_in, solvable_puzzle }
+import ./samples { labels_of, task_of, version_of, words_of }
 import ./search
 import ./trees
-import ./wording
 
 const options = """
   screen "Home"
@@ -19,7 +17,7 @@ const options = """
   """
 
 fn labels_for(goals: Str) -> Text {
-  planner.find_route(version_of(options), task_of(goals)).map(step => step.label).join(" ")
+  labels_of(planner.find_route(version_of(options), task_of(goals)))
 }
 
 test labels_for {
@@ -36,7 +34,7 @@ test "a step that's moved brings along the one that reveals it" {
   })
 
   ordered = in_task_order(version, task_of("volume on, sync on, photos on"), steps)
-  expect ordered.map(step => step.label).join(" ") == "Sounds Volume Sync Advanced Photos"
+  expect labels_of(ordered) == "Sounds Volume Sync Advanced Photos"
 }
 
 test "a step isn't moved to where it would take one more change to another setting" {
@@ -53,7 +51,7 @@ test "a step isn't moved to where it would take one more change to another setti
     """)
 
   steps = planner.find_route(version, task_of("a on, b on, c on"))
-  expect steps.map(step => step.label).join(" ") == "B More C Back Lock A"
+  expect labels_of(steps) == "B More C Back Lock A"
 }
 
 // The change that leaves a goal met, unless it's met all along.
@@ -111,13 +109,23 @@ fn with_one_goal_moved(app: App, job: Job, steps: [Text]) -> List<List<Text>> {
 fn routes_for(app: App, job: Job) -> List<List<Text>> {
   (version, task) = samples.parsed(app, job)
   best = planner.find_route(version, task) catch _ { return [] }
-  puzzle = moves.puzzle_for(version, task) else panic("there's a route")
-  :found(greedy) =
-    search.search(puzzle, Reach(puzzle), :greedy, 1_000_000_000) else panic("there's a route")
-
-  improved = search.improve(greedy, (100, 100), puzzle, 1_000_000_000) else panic("there's a route")
+  puzzle = solvable_puzzle(app, job)
+  greedy = route_in(greedy_answer(puzzle))
+  improved = search.improve(greedy, (100, 100), puzzle, ample_effort) else panic("there's a route")
   others = [greedy, improved].map(found => in_task_order(version, task, found.steps))
-  ([best] + others).map(steps => steps.map(step => wording.step(step)))
+  ([best] + others).map(steps => words_of(steps))
+}
+
+fn expect_no_nearer_order(app: App, job: Job) {
+  for steps in routes_for(app, job) {
+    expect not is_bettered(app, job, steps, app.orders_of(job, steps))
+  }
+}
+
+fn expect_no_nearer_move(app: App, job: Job) {
+  for steps in routes_for(app, job) {
+    expect not is_bettered(app, job, steps, with_one_goal_moved(app, job, steps))
+  }
 }
 
 test "in a tree of screens, no order of a route's steps is nearer to the task's" (seed: u64) {
@@ -125,25 +133,22 @@ test "in a tree of screens, no order of a route's steps is nearer to the task's"
   for _ in 0..10 {
     app = trees.random_app(edit rng, 3, 7)
     job = trees.random_job(edit rng, app, 4)
-    for steps in routes_for(app, job) {
-      expect not is_bettered(app, job, steps, app.orders_of(job, steps))
-    }
+    expect_no_nearer_order(app, job)
   }
 }
 
-test "nor is any where some of the tree's switches are boxes" (seed: u64) {
+test "in a tree with boxes, no order of a route's steps is nearer to the task's" (seed: u64) {
   var rng = random.new(seed)
   for _ in 0..10 {
     var app = trees.random_app(edit rng, 3, 7)
     var job = trees.random_job(edit rng, app, 4)
     trees.make_boxes(edit rng, edit app, edit job)
-    for steps in routes_for(app, job) {
-      expect not is_bettered(app, job, steps, app.orders_of(job, steps))
-    }
+    expect_no_nearer_order(app, job)
   }
 }
 
-// As in any other map, it may take several moves at once to get nearer. See NOTES.md.
+// This tries only single moves. Where a control waits for a setting on another screen, it may take
+// several at once to get nearer, which README.md gives as a limit.
 test "where boxes reveal controls on any screen, moving a goal's step gets no nearer" (seed: u64) {
   var rng = random.new(seed)
   for _ in 0..10 {
@@ -152,23 +157,16 @@ test "where boxes reveal controls on any screen, moving a goal's step gets no ne
     app = mazes.with_boxes(edit rng, tree)
     job = mazes.with_box_goals(edit rng, plain_job, tree.values.size)
 
-    // A list in place of a box may be set several times, which NOTES.md also asks about.
+    // A list in place of a box may be set several times, which is README.md's other limit on order.
     if not app.has_box_for(tree.values.size) or not app.has_box_for(tree.values.size + 1) {
       continue
     }
 
-    for steps in routes_for(app, job) {
-      expect not is_bettered(app, job, steps, with_one_goal_moved(app, job, steps))
-    }
+    expect_no_nearer_move(app, job)
   }
 }
 
 test "in any map, moving a goal's step brings a route no nearer to the task's order" (seed: u64) {
   var rng = random.new(seed)
-  for round in 0..200 {
-    (app, job) = mazes.random_case(edit rng, has_boxes: round % 2 == 1)
-    for steps in routes_for(app, job) {
-      expect not is_bettered(app, job, steps, with_one_goal_moved(app, job, steps))
-    }
-  }
+  for (app, job) in mazes.random_cases(edit rng, 200) { expect_no_nearer_move(app, job) }
 }

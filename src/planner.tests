@@ -1,9 +1,8 @@
 import random
 import ./mazes
 import ./model { App, Job }
-import ./samples { fact_of, task_of, version_of }
+import ./samples { checklist, fact_of, task_of, version_of, words_of }
 import ./trees
-import ./wording
 
 // The route's labels, with + or - after a switch that's turned on or off.
 fn route_for(screens: Str, goals: Str, audience: task_list.Audience = :staff) -> Text {
@@ -77,8 +76,7 @@ test "changes are saved once, before leaving their screen" {
 }
 
 test "a wizard whose Finish is out of reach has no route, however long the task" {
-  count = each(1, 30)
-  switches = List.filled_by(count, n => "switch \"S{n}\" sets s{n}").join("\n")
+  (switches, goals) = checklist(each(1, 30))
   screens = """
     screen "Home"
       {switches}
@@ -90,7 +88,6 @@ test "a wizard whose Finish is out of reach has no route, however long the task"
       button "Finish" saves opens "Home"
     """
 
-  goals = List.filled_by(count, n => "s{n} on").join(",")
   expect route_for(screens, "{goals}, a on") == NoRoute.no_order.reason()
 }
 
@@ -110,7 +107,7 @@ test "a shortcut isn't worth changing a setting that the task doesn't list" {
 }
 
 test "a long checklist is no reason to change a setting that the task doesn't list" {
-  switches = List.filled_by(14, n => "switch \"S{n}\" sets s{n}").join("\n")
+  (switches, goals) = checklist(14)
   screens = """
     screen "Home"
       {switches}
@@ -124,7 +121,6 @@ test "a long checklist is no reason to change a setting that the task doesn't li
       switch "Allow scripts" sets scripts
     """
 
-  goals = List.filled_by(14, n => "s{n} on").join(",")
   expect route_for(screens, "{goals}, macros on, scripts on").ends_with("Options Macros+ Scripts+")
 }
 
@@ -244,10 +240,10 @@ test "a listed box isn't given the words that the map asks for" {
 }
 
 test "a shortcut isn't worth typing in an unlisted box, however long the task" {
-  count = each(1, 30)
+  (switches, goals) = checklist(each(1, 30))
   screens = """
     screen "Home"
-      {List.filled_by(count, n => "switch \"S{n}\" sets s{n}").join("\n")}
+      {switches}
       box "Password" sets password asks "your password"
       button "Quick" opens "Options" when password is filled
       button "File" opens "File"
@@ -259,7 +255,6 @@ test "a shortcut isn't worth typing in an unlisted box, however long the task" {
       switch "Macros" sets macros
     """
 
-  goals = List.filled_by(count, n => "s{n} on").join(",")
   expect route_for(screens, "{goals}, macros on").ends_with("+ File More Options Macros+")
 }
 
@@ -273,10 +268,10 @@ test "a box that would have to be emptied is named, even if it asks for somethin
 }
 
 test "the box that's named isn't one that a route could go round, however long the task" {
-  count = each(1, 30)
+  (switches, goals) = checklist(each(1, 30))
   screens = """
     screen "Home"
-      {List.filled_by(count, n => "switch \"S{n}\" sets s{n}").join("\n")}
+      {switches}
       box "Code" sets code
       button "Quick" opens "Options" when code is filled
       switch "Expert" sets expert
@@ -288,7 +283,6 @@ test "the box that's named isn't one that a route could go round, however long t
       button "Apply" saves when key is filled
     """
 
-  goals = List.filled_by(count, n => "s{n} on").join(",")
   expect route_for(screens, "{goals}, macros on") == key_is_needed
   expect not route_for(screens, "{goals}, macros on, missing on").contains("box")
 }
@@ -314,13 +308,12 @@ test "nothing but a box takes typing" {
 
 test "a route works for every reader, is found if there's one, and can't be bettered" (seed: u64) {
   var rng = random.new(seed)
-  for round in 0..100 {
-    (app, job) = mazes.random_case(edit rng, has_boxes: round % 2 == 1)
+  for (app, job) in mazes.random_cases(edit rng, 100) {
     (version, task) = samples.parsed(app, job)
 
     found: List<Action>? = find_route(version, task) catch _ { none }
     if found is some(steps) {
-      cost = app.follow(job, steps.map(step => wording.step(step)))
+      cost = app.follow(job, words_of(steps))
       expect cost is not none and cost == app.least_cost(job)
     } else {
       expect app.least_cost(job) is none
@@ -330,7 +323,7 @@ test "a route works for every reader, is found if there's one, and can't be bett
 
 fn cost_of_route(app: App, job: Job) -> model.Cost? {
   (version, task) = samples.parsed(app, job)
-  app.follow(job, find_route(version, task).map(step => wording.step(step)))
+  app.follow(job, words_of(find_route(version, task)))
 }
 
 test "in a tree, a dozen settings get the best route, whatever reveals them" (seed: u64) {
@@ -406,18 +399,17 @@ fn expect_same_with_hints(edit rng: random.Rng, app: App, job: Job) {
 
   steps = find_route(version, task)
   expect steps.map(step => Action { ..step, location: none }) == plain_steps
-  expect hinted.follow(job, steps.map(step => wording.step(step))) is not none
+  expect hinted.follow(job, words_of(steps)) is not none
 }
 
 test "`where` lines change neither a route nor the reason for having none" (seed: u64) {
   var rng = random.new(seed)
-  for round in 0..100 {
-    (app, job) = mazes.random_case(edit rng, has_boxes: round % 2 == 1)
-    expect_same_with_hints(edit rng, app, job)
-  }
+  for (app, job) in mazes.random_cases(edit rng, 100) { expect_same_with_hints(edit rng, app, job) }
 }
 
-test "nor do they where several screens have the same controls" (seed: u64) {
+test "`where` lines change no route or reason where several screens have the same controls" (
+  seed: u64,
+) {
   var rng = random.new(seed)
   for _ in 0..100 {
     (app, job) = mazes.random_case_with_toolbar(edit rng)
@@ -459,8 +451,7 @@ fn is_true_of(reason: NoRoute, app: App, job: Job) -> Bool {
 
 test "the reason given for having no route is true" (seed: u64) {
   var rng = random.new(seed)
-  for round in 0..100 {
-    (app, job) = mazes.random_case(edit rng, has_boxes: round % 2 == 1)
+  for (app, job) in mazes.random_cases(edit rng, 100) {
     (version, task) = samples.parsed(app, job)
     _ = find_route(version, task) catch reason { expect is_true_of(reason, app, job) }
   }
@@ -476,7 +467,7 @@ test "the drawn cases have every kind of step in a box, and every way for a box 
       continue
     }
 
-    outcomes.extend(steps.map(step => wording.step(step)))
+    outcomes.extend(words_of(steps))
   }
 
   kind = each(

@@ -2,8 +2,9 @@
 import ./map_file
 import ./model { App, Job, Position }
 import ./model_files
-import ./screens { Fact, Version }
+import ./screens { Action, Fact, Version }
 import ./task_list { Task }
+import ./wording
 
 // Reads a map that has no `version` line.
 pub fn version_of(screens: Str) -> Version { map_file.parse("version \"1\"\n{screens}") }
@@ -24,6 +25,16 @@ pub fn task_of(goals: Str, audience: task_list.Audience = :staff) -> Task {
   task_list.parse_into(edit tasks, "task t \"T\"\n{lines}", [])
   Task { ..tasks[0], audience }
 }
+
+// A map's lines for switches from S0 on, and the goals of turning them all on.
+pub fn checklist(count: Size, when_clause: Str = "") -> (Text, Text) {
+  switches = List.filled_by(count, n => "switch \"S{n}\" sets s{n} {when_clause}")
+  (switches.join("\n"), List.filled_by(count, n => "s{n} on").join(","))
+}
+
+pub fn words_of(steps: [Action]) -> List<Text> { steps.map(step => wording.step(step)) }
+
+pub fn labels_of(steps: [Action]) -> Text { steps.map(step => step.label).join(" ") }
 
 // What the program reads from the files for a model's application and job.
 pub fn parsed(app: App, job: Job) -> (Version, Task) {

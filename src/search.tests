@@ -1,28 +1,20 @@
 import random
 import ./mazes
 import ./model { App, Cost, Job }
-import ./samples { task_of, version_of }
-import ./screens { Version }
-import ./task_list { Task }
-import ./trees
-import ./wording
-
-// The planner doesn't search a version that lacks a box to type in.
-fn puzzle_of(version: Version, task: Task) -> Puzzle? {
-  if task.entries.any((setting, _) => not version.has_box_for(setting)) { return none }
-  moves.puzzle_for(version, task)
+import ./puzzles {
+  ample_effort, cost_of, exact_answer, greedy_answer, puzzle_of, route_in, small_effort,
+  solvable_puzzle, written_puzzle,
 }
+import ./samples { checklist, labels_of, words_of }
+import ./trees
 
 test "the greedy search finds a working route whenever there's one" (seed: u64) {
   var rng = random.new(seed)
-  for round in 0..100 {
-    (app, job) = mazes.random_case(edit rng, has_boxes: round % 2 == 1)
-    (version, task) = samples.parsed(app, job)
-
-    puzzle = puzzle_of(version, task) else continue
-    answer = search(puzzle, Reach(puzzle), :greedy, 1_000_000_000)
+  for (app, job) in mazes.random_cases(edit rng, 100) {
+    puzzle = puzzle_of(app, job) else continue
+    answer = greedy_answer(puzzle)
     if answer is :found(route) {
-      expect app.walk(job, route.steps.map(step => wording.step(step)))?.idle_steps == 0
+      expect app.walk(job, words_of(route.steps))?.idle_steps == 0
     } else {
       expect answer is :impossible and app.least_cost(job) is none
     }
@@ -30,7 +22,7 @@ test "the greedy search finds a working route whenever there's one" (seed: u64) 
 }
 
 test "the greedy search doesn't make a setting that an earlier step has made" {
-  version = version_of("""
+  screens = """
     screen "Setup"
       switch "Terms" sets terms
       button "Finish" sets tips to off saves
@@ -39,30 +31,23 @@ test "the greedy search doesn't make a setting that an earlier step has made" {
       switch "Tips" sets tips
       switch "Labs" sets labs when tips is off
       switch "Trace" sets trace when labs is on
-    """)
+    """
 
-  puzzle = moves.puzzle_for(version, task_of("trace on, tips off")) else panic("it's for staff")
-  :found(route) = search(puzzle, Reach(puzzle), :greedy, 1_000_000) else panic("no route")
-  expect route.steps.map(step => step.label) == ["Terms", "Finish", "Next", "Labs", "Trace"]
+  puzzle = written_puzzle(screens, "trace on, tips off")
+  route = route_in(greedy_answer(puzzle, small_effort))
+  expect labels_of(route.steps) == "Terms Finish Next Labs Trace"
 }
 
-// The words of the route that a search finds, if it finds one.
-fn route_by(strategy: Strategy, app: App, job: Job) -> List<Text>? {
-  (version, task) = samples.parsed(app, job)
-  puzzle = try puzzle_of(version, task)
-  :found(route) = search(puzzle, Reach(puzzle), strategy, 1_000_000_000) else return none
-  route.steps.map(step => wording.step(step))
-}
-
-fn cost_by(strategy: Strategy, app: App, job: Job) -> Cost? {
-  app.follow(job, try route_by(strategy, app, job)) else panic("the route doesn't do the job")
+fn greedy_cost(app: App, job: Job) -> Cost {
+  cost_of(route_in(greedy_answer(solvable_puzzle(app, job))), app, job)
 }
 
 test "in a large tree, the exact search finds the best route" (seed: u64) {
   var rng = random.new(seed)
   app = trees.random_app(edit rng, 25, 75)
   job = trees.random_job(edit rng, app, 4)
-  expect cost_by(:exact, app, job) == trees.least_cost(app, job)
+  route = route_in(exact_answer(solvable_puzzle(app, job)))
+  expect cost_of(route, app, job) == trees.least_cost(app, job)
 }
 
 test "in a large tree, the greedy search changes only the other settings that it has to" (
@@ -71,9 +56,9 @@ test "in a large tree, the greedy search changes only the other settings that it
   var rng = random.new(seed)
   app = trees.random_app(edit rng, 25, 75)
   job = trees.random_job(edit rng, app, 12)
-  cost = cost_by(:greedy, app, job)
-  expect cost is some((changes, _)) and changes == trees.least_cost(app, job).0
-  expect cost_by(:greedy, trees.with_costly_shortcuts(edit rng, app), job) == cost
+  cost = greedy_cost(app, job)
+  expect cost.0 == trees.least_cost(app, job).0
+  expect greedy_cost(trees.with_costly_shortcuts(edit rng, app), job) == cost
 }
 
 test "the greedy search changes no other setting if the job can be done without" (seed: u64) {
@@ -81,54 +66,49 @@ test "the greedy search changes no other setting if the job can be done without"
   app = trees.random_app(edit rng, 6, 16)
   job = trees.random_job(edit rng, app, 16)  // It lists all the settings that reveal a control.
   tempting = trees.with_costly_twins(edit rng, trees.with_costly_shortcuts(edit rng, app))
-  expect cost_by(:greedy, tempting, job) is some((0, _))
+  expect greedy_cost(tempting, job).0 == 0
 }
 
 test "in any map, a greedy route needs each other setting that it changes" (seed: u64) {
   var rng = random.new(seed)
-  for round in 0..100 {
-    (app, job) = mazes.random_case(edit rng, has_boxes: round % 2 == 1)
-    if route_by(:greedy, app, job) is some(route) { expect app.needless_changes(job, route) == [] }
+  for (app, job) in mazes.random_cases(edit rng, 100) {
+    puzzle = puzzle_of(app, job) else continue
+    :found(route) = greedy_answer(puzzle) else continue
+    expect app.needless_changes(job, words_of(route.steps)) == []
   }
 }
 
 test "where most buttons change a setting, a greedy route needs each that it changes" (seed: u64) {
   var rng = random.new(seed)
   for _ in 0..5 {
-    tree = trees.random_app(edit rng, 4, 3)
-    job = trees.random_job(edit rng, tree, 3)
-    app = trees.with_tolls(edit rng, tree)
-    route = route_by(:greedy, app, job) else panic("a tree has a route for any job")
-    expect app.needless_changes(job, route) == []
+    (app, job) = trees.random_case_with_tolls(edit rng)
+    route = route_in(greedy_answer(solvable_puzzle(app, job)))
+    expect app.needless_changes(job, words_of(route.steps)) == []
   }
 }
 
 // Whatever it has to beat, the guided search finds the best route if that costs less, and else
 // none.
 fn expect_best_below(app: App, job: Job) {
-  (version, task) = samples.parsed(app, job)
-  puzzle = puzzle_of(version, task) else return
+  puzzle = puzzle_of(app, job) else return
   least = app.least_cost(job) else {
-    expect best_below((100, 100), puzzle, 1_000_000_000) is none
+    expect best_below((100, 100), puzzle, ample_effort) is none
     return
   }
 
-  expect best_below(least, puzzle, 1_000_000_000) is none
+  expect best_below(least, puzzle, ample_effort) is none
   for to_beat in [(least.0, least.1 + 1), (least.0 + 1, 0), (100, 100)] {
-    best = best_below(to_beat, puzzle, 1_000_000_000) else panic("the model found a route")
-    expect app.follow(job, best.steps.map(step => wording.step(step))) == least
+    best = best_below(to_beat, puzzle, ample_effort) else panic("the model found a route")
+    expect cost_of(best, app, job) == least
   }
 }
 
 test "in any map, the guided search's estimates never hide the best route" (seed: u64) {
   var rng = random.new(seed)
-  for round in 0..100 {
-    (app, job) = mazes.random_case(edit rng, has_boxes: round % 2 == 1)
-    expect_best_below(app, job)
-  }
+  for (app, job) in mazes.random_cases(edit rng, 100) { expect_best_below(app, job) }
 }
 
-test "nor do they with dialogs inside others, shared controls or buttons that change settings" (
+test "the guided search finds the best route despite nested dialogs, shared controls or tolls" (
   seed: u64,
 ) {
   var rng = random.new(seed)
@@ -147,22 +127,18 @@ test "an improved route costs less, and still needs each other setting that it c
 ) {
   var rng = random.new(seed)
   for _ in 0..5 {
-    tree = trees.random_app(edit rng, 4, 3)
-    job = trees.random_job(edit rng, tree, 3)
-    app = trees.with_tolls(edit rng, tree)
-    (version, task) = samples.parsed(app, job)
-    puzzle = puzzle_of(version, task) else panic("it's for staff")
-    :found(greedy) = search(puzzle, Reach(puzzle), :greedy, 1_000_000_000) else panic("no route")
-    cost = app.follow(job, greedy.steps.map(step => wording.step(step))) else panic("it works")
-    better = improve(greedy, cost, puzzle, 1_000_000_000) else continue
-    words = better.steps.map(step => wording.step(step))
-    expect app.follow(job, words) is some(less) and less < cost
-    expect app.needless_changes(job, words) == []
+    (app, job) = trees.random_case_with_tolls(edit rng)
+    puzzle = solvable_puzzle(app, job)
+    greedy = route_in(greedy_answer(puzzle))
+    cost = cost_of(greedy, app, job)
+    better = improve(greedy, cost, puzzle, ample_effort) else continue
+    expect cost_of(better, app, job) < cost
+    expect app.needless_changes(job, words_of(better.steps)) == []
   }
 }
 
 test "a greedy route isn't traded for one with fewer changes that changes a second setting" {
-  version = version_of("""
+  screens = """
     screen "Home"
       button "Short" sets tips to off opens "Skipped"
       button "Long" sets view to list opens "List"
@@ -174,13 +150,13 @@ test "a greedy route isn't traded for one with fewer changes that changes a seco
       button "Finish" sets view to list opens "Options"
     screen "Options"
       switch "Macros" sets macros
-    """)
+    """
 
-  puzzle = moves.puzzle_for(version, task_of("macros on")) else panic("it's for staff")
-  :found(greedy) = search(puzzle, Reach(puzzle), :greedy, 1_000_000) else panic("no route")
-  expect greedy.steps.map(step => step.label) == ["Long", "Next", "Finish", "Macros"]
-  expect best_below((3, 4), puzzle, 1_000_000)?.steps.size == 3
-  expect improve(greedy, (3, 4), puzzle, 1_000_000) is none
+  puzzle = written_puzzle(screens, "macros on")
+  greedy = route_in(greedy_answer(puzzle, small_effort))
+  expect labels_of(greedy.steps) == "Long Next Finish Macros"
+  expect best_below((3, 4), puzzle, small_effort)?.steps.size == 3
+  expect improve(greedy, (3, 4), puzzle, small_effort) is none
 }
 
 // How some greedy routes compare with the best ones.
@@ -204,8 +180,7 @@ test "in large trees, greedy routes are little longer than the best" {
   for _ in 0..500 {
     app = trees.random_app(edit rng, 25, 75)
     job = trees.random_job(edit rng, app, 12)
-    greedy = cost_by(:greedy, app, job) else panic("a tree has a route for any job")
-    costs.push((greedy, trees.least_cost(app, job)))
+    costs.push((greedy_cost(app, job), trees.least_cost(app, job)))
   }
 
   found = shortfall(costs)
@@ -218,7 +193,7 @@ test "in small tangled maps, greedy routes are seldom worse than the best" {
     app = mazes.random_app_without_dialogs(edit rng)
     job = mazes.random_job(edit rng)
     if app.least_cost(job) is some(best) and best.1 > 1 {
-      costs.push((cost_by(:greedy, app, job) else panic("the model found a route"), best))
+      costs.push((greedy_cost(app, job), best))
     }
   }
 
@@ -228,30 +203,30 @@ test "in small tangled maps, greedy routes are seldom worse than the best" {
 }
 
 // Thirty switches that a master switch reveals, and two that hide each other.
-fn checklist(more_goals: Str) -> Puzzle {
-  var screens = """
+fn long_checklist(more_goals: Str) -> Puzzle {
+  (switches, goals) = checklist(30, "when master is on")
+  screens = """
     screen "Home"
       switch "Master" sets master
       switch "A" sets a when b is off
       switch "B" sets b when a is off
       button "No A" sets a to off
+      {switches}
     """
 
-  for n in 0..30 { screens.add("\nswitch \"S{n}\" sets s{n} when master is on") }
-  goals = List.filled_by(30, n => "s{n} on").join(",")
-  moves.puzzle_for(version_of(screens), task_of(goals + more_goals)) else panic("Home is for staff")
+  written_puzzle(screens, goals + more_goals)
 }
 
 test "a long checklist is too much for the exact search, but easy for the greedy one" {
-  puzzle = checklist("")
-  expect search(puzzle, Reach(puzzle), :exact, 1_000_000) is :gave_up
-  :found(route) = search(puzzle, Reach(puzzle), :greedy, 1_000_000) else panic("no route")
-  expect route.steps.map(step => step.label) == ["Master"] + List.filled_by(30, n => "S{n}")
+  puzzle = long_checklist("")
+  expect exact_answer(puzzle, small_effort) is :gave_up
+  route = route_in(greedy_answer(puzzle, small_effort))
+  expect labels_of(route.steps) == "Master {List.filled_by(30, n => "S{n}").join(" ")}"
 }
 
 test "the greedy search soon sees that a long checklist has a conflict" {
-  puzzle = checklist(", a on, b on")
-  expect search(puzzle, Reach(puzzle), :greedy, 1_000_000) is :impossible
+  puzzle = long_checklist(", a on, b on")
+  expect greedy_answer(puzzle, small_effort) is :impossible
 }
 
 test "a change stays if the search for a way round it gives up, and later ones still go" {
@@ -282,11 +257,11 @@ test "a change stays if the search for a way round it gives up, and later ones s
       switch "Allow scripts" sets scripts
     """)
 
-  puzzle = moves.puzzle_for(version_of(screens), task_of(goals)) else panic("it's for staff")
-  :found(first) = work_backward(puzzle, Reach(puzzle), :greedy, 1_000_000) else panic("no route")
+  puzzle = written_puzzle(screens, goals)
+  first = route_in(work_backward(puzzle, Reach(puzzle), :greedy, small_effort))
   expect first.changed.keys() == ["lock", "protection"]
-  expect search_changing_only(["protection"], puzzle, 1_000_000) is :gave_up
+  expect search_changing_only(["protection"], puzzle, small_effort) is :gave_up
 
-  :found(route) = search(puzzle, Reach(puzzle), :greedy, 1_000_000) else panic("no route")
-  expect route.steps.map(step => step.label) == ["Unlock", "Options", "Macros", "Scripts"]
+  route = route_in(greedy_answer(puzzle, small_effort))
+  expect labels_of(route.steps) == "Unlock Options Macros Scripts"
 }

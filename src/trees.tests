@@ -186,6 +186,13 @@ pub fn with_tolls(edit rng: Rng, app: App) -> App {
   tolled
 }
 
+// A small tree with such tolls, and a job for it.
+pub fn random_case_with_tolls(edit rng: Rng) -> (App, Job) {
+  tree = random_app(edit rng, 4, 3)
+  job = random_job(edit rng, tree, 3)
+  (with_tolls(edit rng, tree), job)
+}
+
 // Makes all but the first screen into dialogs, one inside another. Each has a second way back,
 // which saves only if it's the outermost.
 pub fn with_nested_dialogs(app: App) -> App {

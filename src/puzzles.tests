@@ -1,0 +1,44 @@
+// Sets up the searches, for the tests that run one without the planner.
+import ./model { App, Job }
+import ./moves { Puzzle }
+import ./reach { Reach }
+import ./samples
+import ./search { Answer, Route }
+
+// No search of a drawn case uses up the first, and one that's stuck soon uses up the second.
+pub const ample_effort = 1_000_000_000
+pub const small_effort = 1_000_000
+
+// Returns none for a drawn case that the planner would turn down without a search.
+pub fn puzzle_of(app: App, job: Job) -> Puzzle? {
+  (version, task) = samples.parsed(app, job)
+  if task.entries.any((setting, _) => not version.has_box_for(setting)) { return none }
+  moves.puzzle_for(version, task)
+}
+
+pub fn solvable_puzzle(app: App, job: Job) -> Puzzle {
+  puzzle_of(app, job) else panic("the job has a route")
+}
+
+pub fn written_puzzle(screens: Str, goals: Str) -> Puzzle {
+  moves.puzzle_for(samples.version_of(screens), samples.task_of(goals))
+    else panic("the first screen is for staff")
+}
+
+pub fn exact_answer(puzzle: Puzzle, max_effort: Int = ample_effort) -> Answer {
+  search.search(puzzle, Reach(puzzle), :exact, max_effort)
+}
+
+pub fn greedy_answer(puzzle: Puzzle, max_effort: Int = ample_effort) -> Answer {
+  search.search(puzzle, Reach(puzzle), :greedy, max_effort)
+}
+
+pub fn route_in(answer: Answer) -> Route {
+  :found(route) = answer else panic("the search found no route")
+  route
+}
+
+// The cost of a route that has to do the job, according to the model.
+pub fn cost_of(route: Route, app: App, job: Job) -> model.Cost {
+  app.follow(job, samples.words_of(route.steps)) else panic("the route doesn't do the job")
+}
