@@ -6,8 +6,8 @@ import ./reach { Reach }
 
 pub type Estimator {
   unavoidable: Reach,
-  side_effects: Facts,  // Making one of these changes a setting that the task doesn't list.
-  own_steps: Facts,     // No step that opens a screen or saves makes one of these.
+  unlisted_facts: Facts,  // Making one of these changes a setting that the task doesn't list.
+  own_steps: Facts,       // No step that opens a screen or saves makes one of these.
   stops: List<Stop>,
   // For each set of stops, as bits, and each place: the fewest steps that open a screen or save on
   // a way there from the start that calls at those stops, if no control were ever hidden.
@@ -38,7 +38,7 @@ pub fn estimator_for(puzzle: Puzzle) -> Estimator? {
   own_steps.remove_all(puzzle.made_by(move => move.opens_or_saves()))
   Estimator {
     unavoidable,
-    side_effects: puzzle.side_effects(),
+    unlisted_facts: puzzle.unlisted_facts(),
     own_steps,
     trips: trips_from(puzzle.start, stops, exits),
     stops,
@@ -54,7 +54,10 @@ pub fn Estimator.least_cost(self, screen: Size, facts: Facts, must_be_saved: Boo
   }
 
   trip = try @trips[calls][place_of(screen, must_be_saved)]
-  (work.count_shared(@side_effects), work.count_shared(@own_steps) + trip)
+  Cost {
+    other_changes: work.count_shared(@unlisted_facts),
+    steps: work.count_shared(@own_steps) + trip,
+  }
 }
 
 // Facts that are made in just the same places share a stop.

@@ -31,8 +31,13 @@ pub fn Move.must_be_saved_before(self, after: Bool) -> Bool? {
   if ends_saved and @leaves_unsaved { none } else { ends_saved and not @action.saves }
 }
 
-// How many of a route's steps change a setting that the task doesn't list, and how many it has.
-pub type Cost = (Int, Int)
+// What a route asks of its reader. Costs are compared by these fields, in this order.
+pub data Cost {
+  other_changes: Int = 0,  // The steps that change a setting that the task doesn't list.
+  steps: Int = 0,
+}
+
+pub Cost is Ordered
 
 pub data Puzzle {
   // The search ranks equally good routes by this order, starting with their last steps.
@@ -44,7 +49,7 @@ pub data Puzzle {
 }
 
 // The facts that can't be made without changing a setting that the task doesn't list.
-pub fn Puzzle.side_effects(self) -> Facts { @made_by(move => move.side_effect is not none) }
+pub fn Puzzle.unlisted_facts(self) -> Facts { @made_by(move => move.side_effect is not none) }
 
 pub fn Puzzle.made_by(self, is_wanted: fn(Move) -> Bool) -> Facts {
   BitSet.of(@moves.filter_map(move => if is_wanted(move) { move.achieves } else { none }))

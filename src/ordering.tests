@@ -2,7 +2,7 @@ import random
 import ./mazes
 import ./model { App, Change, Job, Position, Walk }
 import ./planner
-import ./puzzles { ample_effort, greedy_answer, route_in, solvable_puzzle }
+import ./puzzles { ample_effort, greedy_answer, high_cost, route_in, solvable_puzzle }
 import ./samples { labels_of, task_of, version_of, words_of }
 import ./search
 import ./trees
@@ -111,7 +111,7 @@ fn routes_for(app: App, job: Job) -> List<List<Text>> {
   best = planner.find_route(version, task) catch _ { return [] }
   puzzle = solvable_puzzle(app, job)
   greedy = route_in(greedy_answer(puzzle))
-  improved = search.improve(greedy, (100, 100), puzzle, ample_effort) else panic("there's a route")
+  improved = search.improve(greedy, high_cost, puzzle, ample_effort) else panic("there's a route")
   others = [greedy, improved].map(found => in_task_order(version, task, found.steps))
   ([best] + others).map(steps => words_of(steps))
 }

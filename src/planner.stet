@@ -1,5 +1,5 @@
 // Decides how a task is done in one version, or why it can't be.
-import ./moves
+import ./moves { Cost }
 import ./ordering
 import ./reach { Reach }
 import ./route { Settings }
@@ -110,7 +110,7 @@ fn propose(version: Version, task: Task, is_probe: Bool = false) -> List<Action>
   if not is_greedy or is_probe { return steps }
 
   // Each search settles ties in its own way, so a route gives way only to one that costs less.
-  cost = (ordering.other_changes(version, task, steps), steps.size)
+  cost = Cost { other_changes: ordering.other_changes(version, task, steps), steps: steps.size }
   better = search.improve(proposed, cost, puzzle, improving_effort) else return steps
   ordering.in_task_order(version, task, better.steps)
 }

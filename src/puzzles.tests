@@ -1,6 +1,6 @@
 // Sets up the searches, for the tests that run one without the planner.
 import ./model { App, Job }
-import ./moves { Puzzle }
+import ./moves { Cost, Puzzle }
 import ./reach { Reach }
 import ./samples
 import ./search { Answer, Route }
@@ -8,6 +8,9 @@ import ./search { Answer, Route }
 // No search of a drawn case uses up the first, and one that's stuck soon uses up the second.
 pub const ample_effort = 1_000_000_000
 pub const small_effort = 1_000_000
+
+// Any route for a drawn case costs less than this.
+pub const high_cost = Cost { other_changes: 100, steps: 100 }
 
 // Returns none for a drawn case that the planner would turn down without a search.
 pub fn puzzle_of(app: App, job: Job) -> Puzzle? {
@@ -39,6 +42,11 @@ pub fn route_in(answer: Answer) -> Route {
 }
 
 // The cost of a route that has to do the job, according to the model.
-pub fn cost_of(route: Route, app: App, job: Job) -> model.Cost {
-  app.follow(job, samples.words_of(route.steps)) else panic("the route doesn't do the job")
+pub fn cost_of(route: Route, app: App, job: Job) -> Cost {
+  cost_from(
+    app.follow(job, samples.words_of(route.steps)) else panic("the route doesn't do the job")
+  )
 }
+
+// The model has a cost of its own, so that it shares nothing with the program.
+pub fn cost_from(counts: model.Cost) -> Cost { Cost { other_changes: counts.0, steps: counts.1 } }

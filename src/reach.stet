@@ -11,7 +11,8 @@ pub fn Reach.new(puzzle: Puzzle) -> Reach { spread(puzzle, keep_smaller) }
 // The same, but with just the facts that every way of getting there has to bring about.
 pub fn Reach.unavoidable(puzzle: Puzzle) -> Reach { spread(puzzle, keep_shared) }
 
-fn spread(puzzle: Puzzle, improve: fn(edit Map<Size, Facts>, Size, Facts) -> Bool) -> Reach {
+// `keep` weighs a new way to a screen or a fact against what's known, and says if that changed.
+fn spread(puzzle: Puzzle, keep: fn(edit Map<Size, Facts>, Size, Facts) -> Bool) -> Reach {
   var reach = Reach { screens: Map(), facts: Map() }, has_improved = true
   reach.screens[puzzle.start] = BitSet.new()
   for fact in puzzle.assumed.list() { reach.facts[fact] = BitSet.new() }
@@ -20,10 +21,10 @@ fn spread(puzzle: Puzzle, improve: fn(edit Map<Size, Facts>, Size, Facts) -> Boo
     has_improved = false
     for move in puzzle.moves {
       var work = reach.work_for(move.from, move.requires) else continue
-      if improve(edit reach.screens, move.to, work) { has_improved = true }
+      if keep(edit reach.screens, move.to, work) { has_improved = true }
       if move.achieves is some(fact) {
         work.add(fact)
-        if improve(edit reach.facts, fact, work) { has_improved = true }
+        if keep(edit reach.facts, fact, work) { has_improved = true }
       }
     }
   }

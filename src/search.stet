@@ -98,7 +98,7 @@ fn changing_only(settings: [Text], puzzle: Puzzle) -> Puzzle {
 // the best route, unless the best would break rule 6.
 pub fn improve(greedy: Route, to_beat: Cost, puzzle: Puzzle, max_effort: Int) -> Route? {
   forced = try Reach.unavoidable(puzzle).work_for(puzzle.start, puzzle.goals)
-  has_choice = forced.count_shared(puzzle.side_effects()) < to_beat.0
+  has_choice = forced.count_shared(puzzle.unlisted_facts()) < to_beat.other_changes
   if has_choice
       and best_below(to_beat, puzzle, max_effort) is some(best)
       and (greedy.changed.has_all(best.changed) or needs_each_change(best, puzzle, max_effort)) {
@@ -121,36 +121,40 @@ fn needs_each_change(route: Route, puzzle: Puzzle, max_effort: Int) -> Bool {
 // An A* search, which takes first the tail whose whole route could have the fewest steps. It then
 // goes on for fewer side effects, since it can use up its effort just to learn that there are none
 // to be spared.
-fn best_below(take to_beat: Cost, puzzle: Puzzle, max_effort: Int) -> Route? {
+fn best_below(limit: Cost, puzzle: Puzzle, max_effort: Int) -> Route? {
   estimator = try estimate.estimator_for(puzzle)
-  options = Options(puzzle, Reach(puzzle))
+  usable = UsableMoves(puzzle, Reach(puzzle))
   var queue = Heap<Prospect>(), expanded = List<Tail>(), effort = 0
-  var cheapest = Map<(Size?, Bool, List<u64>), Cost>(), best: Route? = none
-  queue.push(Prospect { tail: Tail { need: finish_of(puzzle) }, least_cost: (0, 0) }, is_shorter)
+  var cheapest = Map<(Size?, Bool, List<u64>), Cost>(), best: Route? = none, to_beat = limit
+  queue.push(Prospect { tail: Tail { need: finish_of(puzzle) }, least_cost: Cost {} }, is_shorter)
 
   while effort <= max_effort and queue.pop(is_shorter) is some(prospect) {
     if prospect.least_cost >= to_beat { continue }
     tail = prospect.tail
     if is_met_at_start(puzzle, tail.need) {
       best = route_of(puzzle, expanded, tail)
-      to_beat = (tail.penalties, tail.step_count)
+      to_beat = Cost { other_changes: tail.penalties, steps: tail.step_count }
       continue
     }
 
-    for index in options.before(tail.need) {
+    for index in usable.before(tail.need) {
       move = puzzle.moves[index]
       need = need_before(move, tail.need) else continue
       effort += effort_per_tail + effort_per_estimated_fact * need.facts.count()
       left = estimator.least_cost(move.from, need.facts, need.must_be_saved) else continue
       penalties = tail.penalties + if move.side_effect is none { 0 } else { 1 }
       step_count = tail.step_count + 1
-      least_cost = (penalties + left.0, step_count + left.1)
+      least_cost = Cost {
+        other_changes: penalties + left.other_changes,
+        steps: step_count + left.steps,
+      }
+
       key = (need.screen, need.must_be_saved, copy need.facts.key())
       if least_cost >= (cheapest.get(key) else to_beat) { continue }
 
       cheapest[key] = least_cost
       link = Link { move: index, rest: expanded.size }
-      longer = Tail { need, work_left: left.1, penalties, step_count, link }
+      longer = Tail { need, work_left: left.steps, penalties, step_count, link }
       queue.push(Prospect { tail: longer, least_cost }, is_shorter)
     }
 
@@ -164,28 +168,28 @@ fn best_below(take to_beat: Cost, puzzle: Puzzle, max_effort: Int) -> Route? {
 data Prospect { tail: Tail, least_cost: Cost }
 
 fn is_shorter(a: Prospect, b: Prospect) -> Bool {
-  if a.least_cost.1 == b.least_cost.1 {
+  if a.least_cost.steps == b.least_cost.steps {
     is_better(a.tail, b.tail)
   } else {
-    a.least_cost.1 < b.least_cost.1
+    a.least_cost.steps < b.least_cost.steps
   }
 }
 
 // The moves that are in reach, by their numbers.
-type Options { arriving: List<List<Size>>, all: List<Size> = [] }
+type UsableMoves { arriving: List<List<Size>>, all: List<Size> = [] }
 
-fn Options.new(puzzle: Puzzle, reachable: Reach) -> Options {
-  var options = Options { arriving: List.filled(puzzle.screen_count, List<Size>()) }
+fn UsableMoves.new(puzzle: Puzzle, reachable: Reach) -> UsableMoves {
+  var usable = UsableMoves { arriving: List.filled(puzzle.screen_count, List<Size>()) }
   for index, move in puzzle.moves {
     if not reachable.allows(move) { continue }
-    options.arriving[move.to].push(index)
-    options.all.push(index)
+    usable.arriving[move.to].push(index)
+    usable.all.push(index)
   }
 
-  options
+  usable
 }
 
-fn Options.before(self, need: Need) -> [Size] {
+fn UsableMoves.before(self, need: Need) -> [Size] {
   if need.screen is some(screen) { @arriving[screen] } else { @all }
 }
 
@@ -194,7 +198,7 @@ fn finish_of(puzzle: Puzzle) -> Need {
 }
 
 fn work_backward(puzzle: Puzzle, reachable: Reach, strategy: Strategy, max_effort: Int) -> Answer {
-  options = Options(puzzle, reachable)
+  usable = UsableMoves(puzzle, reachable)
   var queue = Heap<Tail>(), expanded = List<Tail>(), seen = Seen {}, tail_count = 0
   queue.push(Tail { need: finish_of(puzzle) }, is_better)
 
@@ -203,7 +207,7 @@ fn work_backward(puzzle: Puzzle, reachable: Reach, strategy: Strategy, max_effor
     if seen.comparisons + tail_count * effort_per_tail > max_effort { return :gave_up }
     if not seen.add(tail.need) { continue }
 
-    for index in options.before(tail.need) {
+    for index in usable.before(tail.need) {
       move = puzzle.moves[index]
       need = need_before(move, tail.need) else continue
       work_left = match strategy {

@@ -1,9 +1,9 @@
 import random
 import ./mazes
-import ./model { App, Cost, Job }
+import ./model { App, Job }
 import ./puzzles {
-  ample_effort, cost_of, exact_answer, greedy_answer, puzzle_of, route_in, small_effort,
-  solvable_puzzle, written_puzzle,
+  ample_effort, cost_from, cost_of, exact_answer, greedy_answer, high_cost, puzzle_of, route_in,
+  small_effort, solvable_puzzle, written_puzzle,
 }
 import ./samples { checklist, labels_of, words_of }
 import ./trees
@@ -47,7 +47,7 @@ test "in a large tree, the exact search finds the best route" (seed: u64) {
   app = trees.random_app(edit rng, 25, 75)
   job = trees.random_job(edit rng, app, 4)
   route = route_in(exact_answer(solvable_puzzle(app, job)))
-  expect cost_of(route, app, job) == trees.least_cost(app, job)
+  expect cost_of(route, app, job) == cost_from(trees.least_cost(app, job))
 }
 
 test "in a large tree, the greedy search changes only the other settings that it has to" (
@@ -57,7 +57,7 @@ test "in a large tree, the greedy search changes only the other settings that it
   app = trees.random_app(edit rng, 25, 75)
   job = trees.random_job(edit rng, app, 12)
   cost = greedy_cost(app, job)
-  expect cost.0 == trees.least_cost(app, job).0
+  expect cost.other_changes == cost_from(trees.least_cost(app, job)).other_changes
   expect greedy_cost(trees.with_costly_shortcuts(edit rng, app), job) == cost
 }
 
@@ -66,7 +66,7 @@ test "the greedy search changes no other setting if the job can be done without"
   app = trees.random_app(edit rng, 6, 16)
   job = trees.random_job(edit rng, app, 16)  // It lists all the settings that reveal a control.
   tempting = trees.with_costly_twins(edit rng, trees.with_costly_shortcuts(edit rng, app))
-  expect greedy_cost(tempting, job).0 == 0
+  expect greedy_cost(tempting, job).other_changes == 0
 }
 
 test "in any map, a greedy route needs each other setting that it changes" (seed: u64) {
@@ -91,13 +91,15 @@ test "where most buttons change a setting, a greedy route needs each that it cha
 // none.
 fn expect_best_below(app: App, job: Job) {
   puzzle = puzzle_of(app, job) else return
-  least = app.least_cost(job) else {
-    expect best_below((100, 100), puzzle, ample_effort) is none
+  least = app.least_cost(job).map(cost_from) else {
+    expect best_below(high_cost, puzzle, ample_effort) is none
     return
   }
 
   expect best_below(least, puzzle, ample_effort) is none
-  for to_beat in [(least.0, least.1 + 1), (least.0 + 1, 0), (100, 100)] {
+  one_more_step = Cost { ..least, steps: least.steps + 1 }
+  one_more_change = Cost { other_changes: least.other_changes + 1, steps: 0 }
+  for to_beat in [one_more_step, one_more_change, high_cost] {
     best = best_below(to_beat, puzzle, ample_effort) else panic("the model found a route")
     expect cost_of(best, app, job) == least
   }
@@ -155,21 +157,22 @@ test "a greedy route isn't traded for one with fewer changes that changes a seco
   puzzle = written_puzzle(screens, "macros on")
   greedy = route_in(greedy_answer(puzzle, small_effort))
   expect labels_of(greedy.steps) == "Long Next Finish Macros"
-  expect best_below((3, 4), puzzle, small_effort)?.steps.size == 3
-  expect improve(greedy, (3, 4), puzzle, small_effort) is none
+  cost = Cost { other_changes: 3, steps: 4 }
+  expect best_below(cost, puzzle, small_effort)?.steps.size == 3
+  expect improve(greedy, cost, puzzle, small_effort) is none
 }
 
 // How some greedy routes compare with the best ones.
 data Shortfall { percent_in_all: Int, percent_at_worst: Int, avoidable_changes: Int }
 
 fn shortfall(costs: [(Cost, Cost)]) -> Shortfall {
-  percents = costs.map(((greedy, best)) => (100 * greedy.1).ceil_div(best.1))
+  percents = costs.map(((greedy, best)) => (100 * greedy.steps).ceil_div(best.steps))
   Shortfall {
-    percent_in_all: (100 * costs.sum(((greedy, _)) => greedy.1)).ceil_div(
-      costs.sum(((_, best)) => best.1)
+    percent_in_all: (100 * costs.sum(((greedy, _)) => greedy.steps)).ceil_div(
+      costs.sum(((_, best)) => best.steps)
     ),
     percent_at_worst: percents.max() else panic("there are no routes"),
-    avoidable_changes: costs.sum(((greedy, best)) => greedy.0 - best.0),
+    avoidable_changes: costs.sum(((greedy, best)) => greedy.other_changes - best.other_changes),
   }
 }
 
@@ -180,7 +183,7 @@ test "in large trees, greedy routes are little longer than the best" {
   for _ in 0..500 {
     app = trees.random_app(edit rng, 25, 75)
     job = trees.random_job(edit rng, app, 12)
-    costs.push((greedy_cost(app, job), trees.least_cost(app, job)))
+    costs.push((greedy_cost(app, job), cost_from(trees.least_cost(app, job))))
   }
 
   found = shortfall(costs)
@@ -192,7 +195,7 @@ test "in small tangled maps, greedy routes are seldom worse than the best" {
   while costs.size < 1000 {
     app = mazes.random_app_without_dialogs(edit rng)
     job = mazes.random_job(edit rng)
-    if app.least_cost(job) is some(best) and best.1 > 1 {
+    if app.least_cost(job).map(cost_from) is some(best) and best.steps > 1 {
       costs.push((greedy_cost(app, job), best))
     }
   }
