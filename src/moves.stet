@@ -39,6 +39,14 @@ pub data Cost {
 
 pub Cost is Ordered
 
+pub fn Cost.plus(self, other: Cost) -> Cost {
+  Cost { other_changes: @other_changes + other.other_changes, steps: @steps + other.steps }
+}
+
+pub fn Move.cost(self) -> Cost {
+  Cost { other_changes: if @side_effect is none { 0 } else { 1 }, steps: 1 }
+}
+
 pub data Puzzle {
   // The search ranks equally good routes by this order, starting with their last steps.
   moves: List<Move>,
@@ -50,6 +58,12 @@ pub data Puzzle {
 
 // The facts that can't be made without changing a setting that the task doesn't list.
 pub fn Puzzle.unlisted_facts(self) -> Facts { @made_by(move => move.side_effect is not none) }
+
+// The same puzzle, for a route that may change no unlisted settings but these.
+pub fn Puzzle.changing_only(self, settings: [Text]) -> Puzzle {
+  allowed = @moves.filter(move => move.side_effect.map(name => settings.has(name)) else true)
+  Puzzle { ..self, moves: allowed }
+}
 
 pub fn Puzzle.made_by(self, is_wanted: fn(Move) -> Bool) -> Facts {
   BitSet.of(@moves.filter_map(move => if is_wanted(move) { move.achieves } else { none }))

@@ -1,10 +1,10 @@
 import random
+import ./guided_search
 import ./mazes
 import ./model { App, Change, Job, Position, Walk }
 import ./planner
 import ./puzzles { ample_effort, greedy_answer, high_cost, route_in, solvable_puzzle }
 import ./samples { labels_of, task_of, version_of, words_of }
-import ./search
 import ./trees
 
 const options = """
@@ -111,7 +111,8 @@ fn routes_for(app: App, job: Job) -> List<List<Text>> {
   best = planner.find_route(version, task) catch _ { return [] }
   puzzle = solvable_puzzle(app, job)
   greedy = route_in(greedy_answer(puzzle))
-  improved = search.improve(greedy, high_cost, puzzle, ample_effort) else panic("there's a route")
+  improved = guided_search.cheaper_route(greedy, high_cost, puzzle, ample_effort)
+    else panic("there's a route")
   others = [greedy, improved].map(found => in_task_order(version, task, found.steps))
   ([best] + others).map(steps => words_of(steps))
 }

@@ -1,10 +1,12 @@
 // Decides how a task is done in one version, or why it can't be.
+import ./exact_search
+import ./greedy_search
+import ./guided_search
 import ./moves { Cost }
 import ./ordering
 import ./reach { Reach }
 import ./route { Settings }
 import ./screens { Action, Fact, Version, empty, filled }
-import ./search
 import ./task_list { Task }
 
 pub type NoRoute =
@@ -20,7 +22,7 @@ pub type NoRoute =
 // Finding a route is hard in general, so each search has to stop somewhere.
 const exact_effort = 50_000_000
 const greedy_effort = 1_000_000_000
-const improving_effort = 10_000_000
+const guided_effort = 10_000_000
 
 pub fn NoRoute.reason(self) -> Text {
   match self {
@@ -94,24 +96,26 @@ fn propose(version: Version, task: Task, is_probe: Bool = false) -> List<Action>
     if not reachable.has_fact(number) { fail why_unmet(version, task, goal) }
   }
 
-  var answer = search.search(puzzle, reachable, :exact, exact_effort)
+  var answer = exact_search.best_route(puzzle, reachable, exact_effort)
   is_greedy = answer is :gave_up
   if is_greedy {
-    answer = search.search(puzzle, reachable, :greedy, greedy_effort, is_probe)
+    answer = greedy_search.any_route(puzzle, reachable, greedy_effort)
   }
 
-  proposed = match answer {
+  var proposed = match answer {
     :found(found) => found
     :impossible => fail NoRoute.no_order
     :gave_up => fail NoRoute.too_tangled
   }
 
+  if not is_greedy or is_probe { return ordering.in_task_order(version, task, proposed.steps) }
+
+  proposed = greedy_search.without_needless_changes(proposed, puzzle, greedy_effort)
   steps = ordering.in_task_order(version, task, proposed.steps)
-  if not is_greedy or is_probe { return steps }
 
   // Each search settles ties in its own way, so a route gives way only to one that costs less.
   cost = Cost { other_changes: ordering.other_changes(version, task, steps), steps: steps.size }
-  better = search.improve(proposed, cost, puzzle, improving_effort) else return steps
+  better = guided_search.cheaper_route(proposed, cost, puzzle, guided_effort) else return steps
   ordering.in_task_order(version, task, better.steps)
 }
 

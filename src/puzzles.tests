@@ -1,9 +1,11 @@
 // Sets up the searches, for the tests that run one without the planner.
+import ./backward { Answer, Route }
+import ./exact_search
+import ./greedy_search
 import ./model { App, Job }
 import ./moves { Cost, Puzzle }
 import ./reach { Reach }
 import ./samples
-import ./search { Answer, Route }
 
 // No search of a drawn case uses up the first, and one that's stuck soon uses up the second.
 pub const ample_effort = 1_000_000_000
@@ -29,11 +31,15 @@ pub fn written_puzzle(screens: Str, goals: Str) -> Puzzle {
 }
 
 pub fn exact_answer(puzzle: Puzzle, max_effort: Int = ample_effort) -> Answer {
-  search.search(puzzle, Reach(puzzle), :exact, max_effort)
+  exact_search.best_route(puzzle, Reach(puzzle), max_effort)
 }
 
+// The greedy search's answer, without the changes that it can do without.
 pub fn greedy_answer(puzzle: Puzzle, max_effort: Int = ample_effort) -> Answer {
-  search.search(puzzle, Reach(puzzle), :greedy, max_effort)
+  match greedy_search.any_route(puzzle, Reach(puzzle), max_effort) {
+    :found(route) => :found(greedy_search.without_needless_changes(route, puzzle, max_effort))
+    answer => answer
+  }
 }
 
 pub fn route_in(answer: Answer) -> Route {
