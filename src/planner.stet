@@ -1,12 +1,7 @@
 // Decides how a task is done in one version, or why it can't be.
-import ./exact_search
-import ./greedy_search
-import ./guided_search
-import ./moves { Cost }
-import ./ordering
-import ./reach { Reach }
 import ./route { Settings }
 import ./screens { Action, Fact, Version, empty, filled }
+import ./search { Failure }
 import ./task_list { Task }
 
 pub type NoRoute =
@@ -18,11 +13,6 @@ pub type NoRoute =
   | admins_only
   | no_order
   | too_tangled
-
-// Finding a route is hard in general, so each search has to stop somewhere.
-const exact_effort = 50_000_000
-const greedy_effort = 1_000_000_000
-const guided_effort = 10_000_000
 
 pub fn NoRoute.reason(self) -> Text {
   match self {
@@ -69,54 +59,37 @@ pub fn find_route(version: Version, task: Task) -> List<Action> {
     if not version.has_box_for(setting) { fail NoRoute.no_box(setting) }
   }
 
-  steps = propose(version, task) catch reason {
-    if reason is :too_tangled { fail reason }
-    if box_in_the_way(version, task) is some(needed) { fail NoRoute.unlisted_box(needed) }
-    if task.audience is :admins { fail reason }
-
-    // What stops even an administrator is the more useful thing to report, if it can be found.
-    as_admin = Task { ..task, audience: :admins }
-    _ = propose(version, as_admin, is_probe: true) catch for_admins {
-      if for_admins is :too_tangled { fail reason }
-      if box_in_the_way(version, as_admin) is some(needed) { fail NoRoute.unlisted_box(needed) }
-      fail for_admins
-    }
-
-    fail NoRoute.admins_only
-  }
-
+  steps = search.short_route(version, task) catch failure { fail explain(version, task, failure) }
   if not route.is_valid(version, task, steps) { panic("the search proposed an invalid route") }
   steps
 }
 
-fn propose(version: Version, task: Task, is_probe: Bool = false) -> List<Action> {
-  puzzle = moves.puzzle_for(version, task) else fail NoRoute.admins_only
-  reachable = Reach(puzzle)
-  for number, goal in task.goals {
-    if not reachable.has_fact(number) { fail why_unmet(version, task, goal) }
+// The most useful reason to give for a search that failed. Finding it can take more searches.
+fn explain(version: Version, task: Task, failure: Failure) -> NoRoute {
+  reason = reason_for(version, task, failure)
+  if task.audience is :admins or reason is :too_tangled | :unlisted_box(_) { return reason }
+
+  // What stops even an administrator is the more useful thing to report, if it can be found.
+  as_admin = Task { ..task, audience: :admins }
+  _ = search.any_route(version, as_admin) catch for_admins {
+    return if for_admins is :gave_up { reason } else { reason_for(version, as_admin, for_admins) }
   }
 
-  var answer = exact_search.best_route(puzzle, reachable, exact_effort)
-  is_greedy = answer is :gave_up
-  if is_greedy {
-    answer = greedy_search.any_route(puzzle, reachable, greedy_effort)
+  :admins_only
+}
+
+// What stops the task's own readers. A box that's in the way comes before any other reason.
+fn reason_for(version: Version, task: Task, failure: Failure) -> NoRoute {
+  if failure is not :gave_up and box_in_the_way(version, task) is some(needed) {
+    return :unlisted_box(needed)
   }
 
-  var proposed = match answer {
-    :found(found) => found
-    :impossible => fail NoRoute.no_order
-    :gave_up => fail NoRoute.too_tangled
+  match failure {
+    :may_not_start => :admins_only
+    :unreachable(goal) => why_unmet(version, task, goal)
+    :impossible => :no_order
+    :gave_up => :too_tangled
   }
-
-  if not is_greedy or is_probe { return ordering.in_task_order(version, task, proposed.steps) }
-
-  proposed = greedy_search.without_needless_changes(proposed, puzzle, greedy_effort)
-  steps = ordering.in_task_order(version, task, proposed.steps)
-
-  // Each search settles ties in its own way, so a route gives way only to one that costs less.
-  cost = Cost { other_changes: ordering.other_changes(version, task, steps), steps: steps.size }
-  better = guided_search.cheaper_route(proposed, cost, puzzle, guided_effort) else return steps
-  ordering.in_task_order(version, task, better.steps)
 }
 
 fn why_unmet(version: Version, task: Task, goal: Fact) -> NoRoute {
@@ -143,7 +116,7 @@ fn box_in_the_way(version: Version, task: Task) -> Fact? {
 
   // A route may use a box that it could go round, so each suspect is tried by doing without it.
   while not allowed.is_empty() {
-    steps = propose(with_buttons_for(allowed, copy version), task, is_probe: true) catch _ { break }
+    steps = search.any_route(with_buttons_for(allowed, copy version), task) catch _ { break }
     clicked = steps.filter(step => not step.is_in_box()).filter_map(step => step.sets)
     allowed = Set.of(clicked).intersection(allowed)
     first = allowed.keys().first() else panic("the task has no route without these")
