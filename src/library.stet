@@ -2,10 +2,12 @@
 import ./article { Plan }
 import ./layout
 import ./map_file
-import ./planner { NoRoute }
+import ./no_route { NoRoute }
+import ./planner
 import ./reader
 import ./route { Settings }
 import ./screens { Action, Fact, Version }
+import ./side_effects
 import ./source { Mistake }
 import ./task_list { Task }
 
@@ -92,7 +94,7 @@ pub fn Library.draft(self, task: Task) -> Draft {
   claim every version in @versions {
     if not task.skipped.has(version.name) and planner.find_route(version, task) returns steps {
       article.gives_route(lines, version.name, steps)
-        and every change in planner.side_effects(version, task, steps) {
+        and every change in side_effects.left_by(version, task, steps) {
           result.notes.has(note_for(task, version, change))
         }
     }
@@ -127,7 +129,7 @@ pub fn Library.draft(self, task: Task) -> Draft {
       if task.skipped.has(done.name) {
         plans[i].steps is none
       } else if planner.find_route(done, task) returns steps {
-        plans[i].steps == steps and every change in planner.side_effects(done, task, steps) {
+        plans[i].steps == steps and every change in side_effects.left_by(done, task, steps) {
           notes.has(note_for(task, done, change))
         }
       } else if planner.find_route(done, task) fails reason {
@@ -144,7 +146,7 @@ pub fn Library.draft(self, task: Task) -> Draft {
     }
 
     if plan.steps is some(steps) {
-      changes = planner.side_effects(version, task, steps)
+      changes = side_effects.left_by(version, task, steps)
       notes.append(changes.map(change => note_for(task, version, change)))
     }
 
@@ -154,8 +156,8 @@ pub fn Library.draft(self, task: Task) -> Draft {
   Draft { markdown: article.render(task, plans), gaps, notes }
 }
 
-fn gap_for(task: Task, version: Version, no_route: NoRoute) -> Text {
-  "{task.id}: no steps for \"{version.name}\": {no_route.reason()}"
+fn gap_for(task: Task, version: Version, why: NoRoute) -> Text {
+  "{task.id}: no steps for \"{version.name}\": {why.reason()}"
 }
 
 fn note_for(task: Task, version: Version, change: Fact) -> Text {
