@@ -67,31 +67,45 @@ fn why_unmet(version: Version, task: Task, goal: Fact) -> NoRoute {
   if has_control { :out_of_reach(goal) } else { :no_control(goal) }
 }
 
-// For a task with no route, finds a forbidden change to an unlisted box that would give it one.
+// For a task with no route, finds a forbidden change to a box that a route can't do without.
 fn box_in_the_way(version: Version, task: Task) -> Fact? {
-  var allowed = Set<Fact>(), suspect: Fact? = none
+  var used = try used_by_a_route(forbidden_changes(version, task), version, task)
+
+  // That route may use a box that it could go round. So take its changes away one at a time, until
+  // there's no route.
+  loop {
+    change = used.keys().first() else panic("the task has no route without these")
+    _ = used.swap_remove(change)
+    used = used_by_a_route(used, version, task) else return change
+  }
+}
+
+// What rule 8 keeps a route from doing to the boxes that its task doesn't list.
+fn forbidden_changes(version: Version, task: Task) -> Set<Fact> {
+  var changes = Set<Fact>()
   for _, screen in version.screens {
     for box in screen.boxes {
       if task.lists(box.setting) { continue }
-      allowed.add(Fact { setting: box.setting, value: empty })
-      if box.asks is none { allowed.add(Fact { setting: box.setting, value: filled }) }
+      changes.add(Fact { setting: box.setting, value: empty })
+      if box.asks is none { changes.add(Fact { setting: box.setting, value: filled }) }
     }
   }
 
-  // A route may use a box that it could go round, so each suspect is tried by doing without it.
-  while not allowed.is_empty() {
-    steps = search.any_route(with_buttons_for(allowed, copy version), task) catch _ { break }
-    clicked = steps.filter(step => not step.is_in_box()).filter_map(step => step.sets)
-    allowed = Set.of(clicked).intersection(allowed)
-    first = allowed.keys().first() else panic("the task has no route without these")
-    _ = allowed.swap_remove(first)
-    suspect = first
-  }
-
-  suspect
+  changes
 }
 
-// The version as it would be if a button beside each box made any of these changes to it.
+// Searches again with some forbidden changes allowed, and returns those that the route makes.
+// Returns none if there's still no route, or the search gives up.
+fn used_by_a_route(allowed: Set<Fact>, version: Version, task: Task) -> Set<Fact>? {
+  if allowed.is_empty() { return none }
+
+  steps = search.any_route(with_buttons_for(allowed, copy version), task) catch _ { return none }
+  clicked = steps.filter(step => not step.is_in_box()).filter_map(step => step.sets)
+  Set.of(clicked).intersection(allowed)
+}
+
+// The searches keep rule 8 for every box, but may click any button. So to allow a change, this puts
+// a button beside the box that makes it, and that's visible whenever the box is.
 fn with_buttons_for(changes: Set<Fact>, take version: Version) -> Version {
   for _, edit screen in version.screens {
     for box in screen.boxes {
