@@ -90,6 +90,40 @@ test mistake_on_screen {
   "button \"B\"\ntab \"B\"\nscreen \"C\"\nbutton \"B\"" => "none"
 }
 
+test "of the mistakes that take the whole map to see, the kind decides which is reported" {
+  // Each of these is reported ahead of those on the lines before it.
+  mistakes: List<(Text, Text)> = [
+    (`screen "B" in "D"`, "no control in the dialog \"D\" `saves`"),
+    (`switch "S" sets s`, "this has two positions, but `s` has more values in this map"),
+    (`button "T" when t is on`, "nothing in this map sets `t` to `on`"),
+    (`button "O" opens "Nowhere"`, `there's no screen "Nowhere"`),
+    ("assume b is on", "`b` has a box, so only a box can set it, and it's `filled` or `empty`"),
+    (`button "X" now`, "expected the end of the line, but found `now`"),
+  ]
+
+  var lines = "assume s is auto\nbox \"B\" sets b"
+  for at, (line, message) in mistakes {
+    lines.add("\n{line}")
+    expect mistake_on_screen(lines) == "{at + 5}: {message}"
+  }
+}
+
+test "of two mistakes in a control's lines, the one that's read first is reported" {
+  list = `list "L" sets s`
+  twin = `a reader couldn't tell this from the other "B" on the screen`
+  expect mistake_on_screen("button \"B\"\nbutton \"B\" now") == "4: {twin}"
+  expect mistake_on_screen("box \"B\" sets s\nbox \"B\" sets s\nwhere") == "4: {twin}"
+  expect mistake_on_screen("button \"B\" now\nwhere").starts_with("3: expected the end")
+  expect mistake_on_screen("{list} now").starts_with("3: expected the end")
+  expect mistake_on_screen("{list}\nnonsense") == "3: this list has no options"
+  expect mistake_on_screen("{list}\nwhere \"A\"\nwhere \"B\"").starts_with("5: `where` has to")
+
+  no_screen = "a control has to follow a `screen` line"
+  expect mistake_in("version \"1\"\nbutton \"B\" now\nwhere") == "2: {no_screen}"
+  expect mistake_in("version \"1\"\n{list}\noption \"O\" means o now") == "3: {no_screen}"
+  expect mistake_in("version \"1\"\n{list}") == "2: this list has no options"
+}
+
 test "a switch can't stand for a setting that has a third value" {
   other =
     each("assume s is auto", `button "B" sets s to auto`, `switch "T" sets s to on otherwise auto`)
