@@ -1,5 +1,6 @@
 // Reads a .map file, which describes the screens of one version. README.md gives the format.
-import ./screens { Action, Fact, Gesture, Screen, TextBox, Version, empty, filled }
+import ./map_checks { Mention, Use }
+import ./screens { Action, Fact, Gesture, Screen, TextBox, Version }
 import ./source { Line, Mistake }
 import ./wording
 
@@ -23,12 +24,7 @@ type Parser {
   wordings: Set<Text> = Set(),  // The instructions that this screen's controls give so far.
   choice: Choice? = none,
   just_read: Control? = none,  // The control on the line before, if there was one.
-  // What lines refer to, with their numbers. A later line may be the one that defines it.
-  opened: List<(Int, Text)> = [],
-  tested: List<(Int, Fact)> = [],
-  switched: List<(Int, Text)> = [],
-  dialogs: List<(Int, Text)> = [],
-  unfit_for_box: List<(Int, Text)> = [],  // Settings that are used as no box's setting may be.
+  mentions: List<Mention> = [],
 }
 
 pub fn parse(text: Str) -> Version {
@@ -46,11 +42,10 @@ pub fn parse(text: Str) -> Version {
   }
 
   parser.end_list()
-  parser.check_boxes()
-  parser.check_references()
-  parser.check_dialogs()
   start = parser.screens.keys().first() else fail header.mistake("this version has no screens")
-  Version { name, start, screens: parser.screens, assumed: parser.assumed }
+  version = Version { name, start, screens: take parser.screens, assumed: take parser.assumed }
+  map_checks.check(version, parser.mentions)
+  version
 }
 
 fn Parser.read_line(edit self, edit line: Line) {
@@ -93,7 +88,7 @@ fn Parser.read_screen(edit self, edit line: Line) {
   if screen.is_for_admins { line.keyword("admins") }
   if line.accept("in") {
     dialog = line.quoted("a dialog's name")
-    @dialogs.push((line.number, dialog))
+    @mention(line, :joins(dialog))
     screen.dialog = dialog
   }
 
@@ -104,8 +99,9 @@ fn Parser.read_screen(edit self, edit line: Line) {
 
 // assume SETTING is VALUE
 fn Parser.read_assumption(edit self, edit line: Line) {
-  fact = @read_state(edit line)
+  fact = read_fact(edit line, "is")
   if @assumed.has(fact.setting) { fail line.mistake("`{fact.setting}` is already assumed") }
+  @mention(line, :assumes(fact))
   @assumed[fact.setting] = fact.value
 }
 
@@ -114,7 +110,7 @@ fn Parser.read_button(edit self, edit line: Line, gesture: Gesture) {
   var action = Action { label: line.quoted("the control's label"), gesture }
   if line.accept("sets") {
     change = read_fact(edit line, "to")
-    @unfit_for_box.push((line.number, change.setting))
+    @mention(line, :sets(change.setting))
     action.sets = change
   }
 
@@ -127,7 +123,7 @@ fn Parser.read_button(edit self, edit line: Line, gesture: Gesture) {
 
   if line.accept("opens") {
     target = line.quoted("a screen's name")
-    @opened.push((line.number, target))
+    @mention(line, :opens(target))
     action.opens = target
   }
 
@@ -149,8 +145,7 @@ fn Parser.read_switch(edit self, edit line: Line, on_gesture: Gesture, off_gestu
     if on == off { fail line.mistake("the two positions need different values") }
   }
 
-  @switched.push((line.number, setting))
-  @unfit_for_box.push((line.number, setting))
+  @mention(line, :switches(setting))
   conditions = @read_conditions(edit line)
   @add(line, Action { label, gesture: on_gesture, conditions, sets: on })
   @add(line, Action { label, gesture: off_gesture, conditions, sets: off })
@@ -162,7 +157,7 @@ fn Parser.read_list(edit self, edit line: Line) {
   label = line.quoted("the control's label")
   line.keyword("sets")
   setting = line.name("a setting")
-  @unfit_for_box.push((line.number, setting))
+  @mention(line, :sets(setting))
   conditions = @read_conditions(edit line)
   @choice = Choice { line: line.number, label, setting, conditions, has_options: false }
   @just_read = :list
@@ -221,28 +216,22 @@ fn Parser.read_location(edit self, edit line: Line, previous: Control?) {
 fn Parser.read_conditions(edit self, edit line: Line) -> List<Fact> {
   var conditions = List<Fact>()
   while line.accept(if conditions.is_empty() { "when" } else { "and" }) {
-    condition = @read_state(edit line)
-    @tested.push((line.number, condition))
+    condition = read_fact(edit line, "is")
+    @mention(line, :tests(condition))
     conditions.push(condition)
   }
 
   conditions
 }
 
-// SETTING is VALUE
-fn Parser.read_state(edit self, edit line: Line) -> Fact {
-  fact = read_fact(edit line, "is")
-  if fact.value != filled and fact.value != empty {
-    @unfit_for_box.push((line.number, fact.setting))
-  }
-
-  fact
-}
-
 fn read_fact(edit line: Line, joiner: Str) -> Fact {
   setting = line.name("a setting")
   line.keyword(joiner)
   Fact { setting, value: line.name("a value") }
+}
+
+fn Parser.mention(edit self, line: Line, take use: Use) {
+  @mentions.push(Mention { line: line.number, use })
 }
 
 fn Parser.add(edit self, line: Line, action: Action) {
@@ -272,64 +261,4 @@ fn visible_instruction(action: Action) -> Text {
 fn Parser.screen(edit self, line: Line) -> edit Screen fails Mistake {
   name = @screen_name else fail line.mistake("a control has to follow a `screen` line")
   @screens.get(name) else panic("read_screen added the screen")
-}
-
-fn Parser.check_boxes(self) {
-  var settings = Set<Text>()
-  for _, screen in @screens { settings.extend(screen.boxes.map(box => box.setting)) }
-  for (line, setting) in @unfit_for_box {
-    if settings.has(setting) {
-      fail Mistake {
-        line,
-        message: "`{setting}` has a box, so only a box can set it, and it's `filled` or `empty`",
-      }
-    }
-  }
-}
-
-fn Parser.check_references(self) {
-  for (line, name) in @opened {
-    if not @screens.has(name) {
-      fail Mistake { line, message: "there's no screen \"{name}\"" }
-    }
-  }
-
-  var possible = Set.of(@assumed.map((setting, value) => Fact { setting, value }))
-  for _, screen in @screens {
-    possible.extend(screen.actions.filter_map(action => action.sets))
-    for box in screen.boxes {
-      possible.extend([filled, empty].map(value => Fact { setting: box.setting, value }))
-    }
-  }
-
-  for (line, fact) in @tested {
-    if not possible.has(fact) {
-      fail Mistake { line, message: "nothing in this map sets `{fact.setting}` to `{fact.value}`" }
-    }
-  }
-
-  // With a third value, a reader could find the switch already off, and leave the setting wrong.
-  var value_counts = Map<Text, Int>()
-  for fact in possible { value_counts.increment(fact.setting) }
-  for (line, setting) in @switched {
-    if value_counts.get(setting) != 2 {
-      fail Mistake {
-        line,
-        message: "this has two positions, but `{setting}` has more values in this map",
-      }
-    }
-  }
-}
-
-fn Parser.check_dialogs(self) {
-  var saved = Set<Text>()
-  for _, screen in @screens {
-    if screen.can_save and screen.dialog is some(dialog) { saved.add(dialog) }
-  }
-
-  for (line, dialog) in @dialogs {
-    if not saved.has(dialog) {
-      fail Mistake { line, message: "no control in the dialog \"{dialog}\" `saves`" }
-    }
-  }
 }
