@@ -4,79 +4,59 @@ import ./screens { Action, Fact, Gesture, Screen, TextBox, Version }
 import ./source { Line, Mistake }
 import ./wording
 
-// A `list` line, whose options are on the lines that follow it.
-data Choice {
-  line: Int,
-  label: Text,
-  setting: Text,
-  location: Text? = none,
-  conditions: List<Fact>,
-  has_options: Bool,
-}
-
-// What a control's line made: the screen's last few actions, its last box, or the open list.
-type Control = actions(count: Size) | box | list
-
 type Parser {
+  lines: Deque<Line>,  // Those that haven't been read.
   screens: Map<Text, Screen> = Map(),
   assumed: Map<Text, Text> = Map(),
+  mentions: List<Mention> = [],
   screen_name: Text? = none,    // The screen that controls are being added to.
   wordings: Set<Text> = Set(),  // The instructions that this screen's controls give so far.
-  choice: Choice? = none,
-  just_read: Control? = none,  // The control on the line before, if there was one.
-  mentions: List<Mention> = [],
 }
 
-pub fn parse(text: Str) -> Version {
-  var lines = source.lines(text)
-  if lines.is_empty() { fail Mistake { line: 1, message: "the map is empty" } }
+// What a control's own line says. A `where` line and a list's options come after it.
+type Control = actions(List<Action>) | list(ListLine) | box(TextBox)
 
-  var header = lines.remove(0), parser = Parser {}
+data ListLine { number: Int, label: Text, setting: Text, conditions: List<Fact> }
+
+const misplaced_where = "`where` has to come directly after a control's line"
+
+pub fn parse(text: Str) -> Version {
+  var parser = Parser { lines: Deque.of(source.lines(text)) }
+  var header = parser.lines.pop_front() else fail Mistake { line: 1, message: "the map is empty" }
   header.keyword("version")
   name = header.quoted("the version's name")
   header.end()
 
-  for edit line in lines {
-    parser.read_line(edit line)
-    line.end()
-  }
+  while not parser.lines.is_empty() { parser.read_entry() }
 
-  parser.end_list()
   start = parser.screens.keys().first() else fail header.mistake("this version has no screens")
   version = Version { name, start, screens: take parser.screens, assumed: take parser.assumed }
   map_checks.check(version, parser.mentions)
   version
 }
 
-fn Parser.read_line(edit self, edit line: Line) {
-  previous = @just_read.take()
-  if line.accept("where") { return @read_location(edit line, previous) }
-  if line.accept("option") { return @read_option(edit line) }
+// Reads a screen's line, an assumption, or a control with all of its lines.
+fn Parser.read_entry(edit self) {
+  var line = @lines.remove(0)
+  if line.accept("screen") { return @read_screen(edit line) }
+  if line.accept("assume") { return @read_assumption(edit line) }
+  if line.is_at("where") { fail line.mistake(misplaced_where) }
+  if line.is_at("option") { fail line.mistake("an option has to follow a `list` line") }
 
-  @end_list()
-  if line.accept("screen") {
-    @read_screen(edit line)
-  } else if line.accept("assume") {
-    @read_assumption(edit line)
-  } else if line.accept("button") {
-    @read_button(edit line, :click)
-  } else if line.accept("menu") {
-    @read_button(edit line, :open_menu)
-  } else if line.accept("tab") {
-    @read_button(edit line, :select_tab)
-  } else if line.accept("switch") {
-    @read_switch(edit line, :turn_on, :turn_off)
-  } else if line.accept("checkbox") {
-    @read_switch(edit line, :tick, :untick)
-  } else if line.accept("list") {
-    @read_list(edit line)
-  } else if line.accept("box") {
-    @read_box(edit line)
-  } else {
-    fail line.expected(
-      "screen, assume, button, menu, tab, switch, checkbox, list, option, box or where"
-    )
+  control = @read_control(edit line)
+  line.end()
+  location = @read_location()
+  match take control {
+    :actions(actions) => @add(actions, location)
+    :list(list) => @add(@read_options(list), location)
+    :box(box) => @screen().boxes.push(TextBox { ..box, location })
   }
+}
+
+// Takes the next line if it begins with this keyword, which is consumed.
+fn Parser.accept_line(edit self, keyword: Str) -> Line? {
+  edit next = try @lines.first()
+  if next.accept(keyword) { @lines.pop_front() } else { none }
 }
 
 // screen "NAME" [for admins] [in "DIALOG"]
@@ -92,6 +72,7 @@ fn Parser.read_screen(edit self, edit line: Line) {
     screen.dialog = dialog
   }
 
+  line.end()
   @screens[name] = screen
   @screen_name = name
   @wordings = Set()
@@ -101,12 +82,27 @@ fn Parser.read_screen(edit self, edit line: Line) {
 fn Parser.read_assumption(edit self, edit line: Line) {
   fact = read_fact(edit line, "is")
   if @assumed.has(fact.setting) { fail line.mistake("`{fact.setting}` is already assumed") }
+  line.end()
   @mention(line, :assumes(fact))
   @assumed[fact.setting] = fact.value
 }
 
+fn Parser.read_control(edit self, edit line: Line) -> Control {
+  if line.accept("button") { return @read_button(edit line, :click) }
+  if line.accept("menu") { return @read_button(edit line, :open_menu) }
+  if line.accept("tab") { return @read_button(edit line, :select_tab) }
+  if line.accept("switch") { return @read_switch(edit line, :turn_on, :turn_off) }
+  if line.accept("checkbox") { return @read_switch(edit line, :tick, :untick) }
+  if line.accept("list") { return @read_list(edit line) }
+  if line.accept("box") { return @read_box(edit line) }
+
+  fail line.expected(
+    "screen, assume, button, menu, tab, switch, checkbox, list, option, box or where"
+  )
+}
+
 // button "LABEL" [sets SETTING to VALUE] [saves | discards] [opens "SCREEN"] [when …]
-fn Parser.read_button(edit self, edit line: Line, gesture: Gesture) {
+fn Parser.read_button(edit self, edit line: Line, gesture: Gesture) -> Control {
   var action = Action { label: line.quoted("the control's label"), gesture }
   if line.accept("sets") {
     change = read_fact(edit line, "to")
@@ -128,12 +124,17 @@ fn Parser.read_button(edit self, edit line: Line, gesture: Gesture) {
   }
 
   action.conditions = @read_conditions(edit line)
-  @add(line, action)
-  @just_read = :actions(1)
+  @admit(line, action)
+  :actions([action])
 }
 
 // switch "LABEL" sets SETTING [to VALUE otherwise VALUE] [when …]
-fn Parser.read_switch(edit self, edit line: Line, on_gesture: Gesture, off_gesture: Gesture) {
+fn Parser.read_switch(
+  edit self,
+  edit line: Line,
+  on_gesture: Gesture,
+  off_gesture: Gesture,
+) -> Control {
   label = line.quoted("the control's label")
   line.keyword("sets")
   setting = line.name("a setting")
@@ -147,69 +148,67 @@ fn Parser.read_switch(edit self, edit line: Line, on_gesture: Gesture, off_gestu
 
   @mention(line, :switches(setting))
   conditions = @read_conditions(edit line)
-  @add(line, Action { label, gesture: on_gesture, conditions, sets: on })
-  @add(line, Action { label, gesture: off_gesture, conditions, sets: off })
-  @just_read = :actions(2)
+  actions: List<Action> = [
+    Action { label, gesture: on_gesture, conditions, sets: on },
+    Action { label, gesture: off_gesture, conditions, sets: off },
+  ]
+
+  for action in actions { @admit(line, action) }
+  :actions(actions)
 }
 
 // list "LABEL" sets SETTING [when …]
-fn Parser.read_list(edit self, edit line: Line) {
+fn Parser.read_list(edit self, edit line: Line) -> Control {
   label = line.quoted("the control's label")
   line.keyword("sets")
   setting = line.name("a setting")
   @mention(line, :sets(setting))
-  conditions = @read_conditions(edit line)
-  @choice = Choice { line: line.number, label, setting, conditions, has_options: false }
-  @just_read = :list
+  :list(ListLine { number: line.number, label, setting, conditions: @read_conditions(edit line) })
 }
 
-// option "LABEL" means VALUE [when …]
-fn Parser.read_option(edit self, edit line: Line) {
-  var choice = @choice.take() else fail line.mistake("an option has to follow a `list` line")
-  gesture = Gesture.choose(line.quoted("the option's label"))
-  line.keyword("means")
-  sets = Fact { setting: choice.setting, value: line.name("a value") }
-  conditions = choice.conditions + @read_conditions(edit line)
-  @add(line, Action { label: choice.label, gesture, location: choice.location, conditions, sets })
-  choice.has_options = true
-  @choice = choice
-}
-
-fn Parser.end_list(edit self) {
-  if @choice.take() is some(choice) and not choice.has_options {
-    fail Mistake { line: choice.line, message: "this list has no options" }
+// One or more lines of: option "LABEL" means VALUE [when …]
+fn Parser.read_options(edit self, list: ListLine) -> List<Action> {
+  var options = List<Action>()
+  loop {
+    var line = @accept_line("option") else break
+    gesture = Gesture.choose(line.quoted("the option's label"))
+    line.keyword("means")
+    sets = Fact { setting: list.setting, value: line.name("a value") }
+    conditions = list.conditions + @read_conditions(edit line)
+    option = Action { label: list.label, gesture, conditions, sets }
+    @admit(line, option)
+    line.end()
+    options.push(option)
   }
+
+  if options.is_empty() {
+    fail Mistake { line: list.number, message: "this list has no options" }
+  }
+
+  options
 }
 
 // box "LABEL" sets SETTING [asks "WORDS"] [when …]
-fn Parser.read_box(edit self, edit line: Line) {
+fn Parser.read_box(edit self, edit line: Line) -> Control {
   label = line.quoted("the control's label")
   line.keyword("sets")
   var box = TextBox { label, setting: line.name("a setting") }
   if line.accept("asks") { box.asks = line.quoted("words for what to type") }
   box.conditions = @read_conditions(edit line)
-  @screen_for(line, box.emptying()).boxes.push(box)
-  @just_read = :box
+
+  // What's typed depends on the task, but any box can be emptied. So that step stands for all of a
+  // box's steps, and it's the same for two boxes just when their labels are.
+  @admit(line, box.emptying())
+  :box(box)
 }
 
-// where "MARKDOWN"
-fn Parser.read_location(edit self, edit line: Line, previous: Control?) {
-  control = previous else fail line.mistake("`where` has to come directly after a control's line")
+// At most one line of: where "MARKDOWN"
+fn Parser.read_location(edit self) -> Text? {
+  var line = try @accept_line("where")
   location = line.markdown("the control's place", "a `where` line")
-  match control {
-    :actions(count) => {
-      edit actions = @screen(line).actions
-      for at in actions.size - count..actions.size { actions[at].location = location }
-    }
-    :box => {
-      edit box = @screen(line).boxes.last() else panic("read_box added the box")
-      box.location = location
-    }
-    :list => {
-      edit choice = @choice else panic("read_list opened the list")
-      choice.location = location
-    }
-  }
+  line.end()
+  if @accept_line("where") is some(second) { fail second.mistake(misplaced_where) }
+  location
 }
 
 // [when SETTING is VALUE [and SETTING is VALUE]…]
@@ -234,19 +233,12 @@ fn Parser.mention(edit self, line: Line, take use: Use) {
   @mentions.push(Mention { line: line.number, use })
 }
 
-fn Parser.add(edit self, line: Line, action: Action) {
-  edit screen = @screen_for(line, action)
-  if action.saves { screen.can_save = true }
-  screen.actions.push(action)
-}
-
-// The screen that a new control goes on, once its instruction is known to be its own.
-fn Parser.screen_for(edit self, line: Line, action: Action) -> edit Screen fails Mistake {
+// Refuses an action that has no screen, or whose words are another's on its screen.
+fn Parser.admit(edit self, line: Line, action: Action) {
+  if @screen_name is none { fail line.mistake("a control has to follow a `screen` line") }
   if not @wordings.add(visible_instruction(action)) {
     fail line.mistake("a reader couldn't tell this from the other \"{action.label}\" on the screen")
   }
-
-  @screen(line)
 }
 
 fn visible_instruction(action: Action) -> Text {
@@ -258,7 +250,17 @@ fn visible_instruction(action: Action) -> Text {
   wording.instruction(shown)
 }
 
-fn Parser.screen(edit self, line: Line) -> edit Screen fails Mistake {
-  name = @screen_name else fail line.mistake("a control has to follow a `screen` line")
+fn Parser.add(edit self, take actions: List<Action>, location: Text?) {
+  edit screen = @screen()
+  for edit action in actions {
+    action.location = location
+    if action.saves { screen.can_save = true }
+  }
+
+  screen.actions.append(actions)
+}
+
+fn Parser.screen(self) -> edit Screen {
+  name = @screen_name else panic("admit found a screen")
   @screens.get(name) else panic("read_screen added the screen")
 }
