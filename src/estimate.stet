@@ -9,16 +9,17 @@ pub type Estimator {
   unlisted_facts: Facts,  // Making one of these changes a setting that the task doesn't list.
   own_steps: Facts,       // No step that opens a screen or saves makes one of these.
   stops: List<Stop>,
-  // For each set of stops, as bits, and each place: the fewest steps that open a screen or save on
+  // For each set of stops, as bits, and each node: the fewest steps that open a screen or save on
   // a way there from the start that calls at those stops, if no control were ever hidden.
   trips: List<List<Int?>>,
 }
 
-// Some facts that every route has to make, and the places where they can be made.
-data Stop { facts: Facts, places: List<Size> }
+// Some facts that every route has to make, and the nodes where they can be made.
+data Stop { facts: Facts, nodes: List<Size> }
 
-// Numbers a screen together with whether a reader's changes have to be saved at that point.
-fn place_of(screen: Size, must_be_saved: Bool) -> Size {
+// A trip goes from node to node. Each is a screen, together with whether a reader's changes have to
+// be saved at that point.
+fn node_of(screen: Size, must_be_saved: Bool) -> Size {
   2 * screen + if must_be_saved { 1 } else { 0 }
 }
 
@@ -32,7 +33,7 @@ pub fn estimator_for(puzzle: Puzzle) -> Estimator? {
   stops = stops_for(try unavoidable.work_for(puzzle.start, puzzle.goals), usable)
   exits = exits_of(puzzle.screen_count, usable)
   work = try Int(2).checked_pow(stops.size)
-  if work > max_trip_work / exits.sum(places => 1 + places.size) { return none }
+  if work > max_trip_work / exits.sum(nodes => 1 + nodes.size) { return none }
 
   var own_steps = puzzle.made_by(_ => true)
   own_steps.remove_all(puzzle.made_by(move => move.opens_or_saves()))
@@ -53,40 +54,40 @@ pub fn Estimator.least_cost(self, screen: Size, facts: Facts, must_be_saved: Boo
     if stop.facts.has_any(work) { calls |= 1 << number }
   }
 
-  trip = try @trips[calls][place_of(screen, must_be_saved)]
+  trip = try @trips[calls][node_of(screen, must_be_saved)]
   Cost {
     other_changes: work.count_shared(@unlisted_facts),
     steps: work.count_shared(@own_steps) + trip,
   }
 }
 
-// Facts that are made in just the same places share a stop.
+// Facts that are made at just the same nodes share a stop.
 fn stops_for(work: Facts, usable: [Move]) -> List<Stop> {
-  var places_by_fact = Map<Size, BitSet>()
+  var nodes_by_fact = Map<Size, BitSet>()
   for move in usable {
     if move.achieves is some(fact) and work.has(fact) {
-      edit places = places_by_fact.get_or_insert(fact, BitSet.new())
-      places.add(place_of(move.from, false))
-      if not move.leaves_unsaved { places.add(place_of(move.from, true)) }
+      edit nodes = nodes_by_fact.get_or_insert(fact, BitSet.new())
+      nodes.add(node_of(move.from, false))
+      if not move.leaves_unsaved { nodes.add(node_of(move.from, true)) }
     }
   }
 
-  var facts_by_places = Map<List<Size>, Facts>()
-  for fact, places in places_by_fact {
-    facts_by_places.get_or_insert(places.list(), BitSet.new()).add(fact)
+  var facts_by_nodes = Map<List<Size>, Facts>()
+  for fact, nodes in nodes_by_fact {
+    facts_by_nodes.get_or_insert(nodes.list(), BitSet.new()).add(fact)
   }
 
-  facts_by_places.map((places, facts) => Stop { facts, places })
+  facts_by_nodes.map((nodes, facts) => Stop { facts, nodes })
 }
 
-// For each place, those that one step can lead to by opening a screen or saving.
+// For each node, those that one step can lead to by opening a screen or saving.
 fn exits_of(screen_count: Size, usable: [Move]) -> List<List<Size>> {
   var exits = List.filled(2 * screen_count, List<Size>())
   for move in usable {
     if not move.opens_or_saves() { continue }
     for after in [false, true] {
       before = move.must_be_saved_before(after) else continue
-      exits[place_of(move.from, before)].push_unique(place_of(move.to, after))
+      exits[node_of(move.from, before)].push_unique(node_of(move.to, after))
     }
   }
 
@@ -98,24 +99,22 @@ fn trips_from(start: Size, stops: [Stop], exits: [List<Size>]) -> List<List<Int?
   for calls in 0..1 << stops.size {
     var waiting = Deque<(Size, Int)>()
     if calls == 0 {
-      for must_be_saved in [false, true] { waiting.push_back((place_of(start, must_be_saved), 0)) }
+      for must_be_saved in [false, true] { waiting.push_back((node_of(start, must_be_saved), 0)) }
     }
 
     // One of the stops is the last, and the trips for the rest are known.
     for number, stop in stops {
       if (calls >> number) & 1 == 0 { continue }
-      for place in stop.places {
-        if trips[calls - (1 << number)][place] is some(length) {
-          waiting.push_back((place, length))
-        }
+      for node in stop.nodes {
+        if trips[calls - (1 << number)][node] is some(length) { waiting.push_back((node, length)) }
       }
     }
 
     var lengths = List<Int?>.filled(exits.size, none)
-    while waiting.pop_front() is some((place, length)) {
-      if lengths[place] is some(known) and known <= length { continue }
-      lengths[place] = length
-      for next in exits[place] { waiting.push_back((next, length + 1)) }
+    while waiting.pop_front() is some((node, length)) {
+      if lengths[node] is some(known) and known <= length { continue }
+      lengths[node] = length
+      for next in exits[node] { waiting.push_back((next, length + 1)) }
     }
 
     trips.push(lengths)
