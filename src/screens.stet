@@ -75,17 +75,6 @@ pub data Screen {
 // Whether a change here lasts only once an action has saved it.
 pub fn Screen.needs_saving(self) -> Bool { @can_save or @dialog is not none }
 
-// The `where` text that this screen gives the control for a step, if it has both.
-pub fn Screen.location_of(self, step: Action) -> Text? {
-  if step.is_in_box() {
-    return try @boxes.first_where(box => box.label == step.label)?.location
-  }
-
-  try @actions.first_where(action => {
-    action.label == step.label and action.gesture == step.gesture and action.sets == step.sets
-  })?.location
-}
-
 pub data Version {
   name: Text,
   start: Text,  // The name of the screen that readers start on.
