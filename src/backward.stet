@@ -126,12 +126,12 @@ pub fn need_before(move: Move, after: Need) -> Need? {
 }
 
 // The needs that have been expanded.
-type Seen { by_screen: Map<(Size?, Bool), List<Facts>> = Map(), comparisons: Int = 0 }
+type Seen { by_screen: Map<(Bool, Size?), List<Facts>> = Map(), comparisons: Int = 0 }
 
 // Returns false if an earlier need asked for no more than this one does. In an exact search, that
 // one's tail was no worse.
 fn Seen.add(edit self, need: Need) -> Bool {
-  edit earlier = @by_screen.get_or_insert((need.screen, need.must_be_saved), [])
+  edit earlier = @by_screen.get_or_insert((need.must_be_saved, need.screen), [])
   easier = earlier.find_last_where(facts => need.facts.has_all(facts))
   @comparisons += earlier.size - (easier else 0)
   if easier is not none { return false }
