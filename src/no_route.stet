@@ -104,8 +104,8 @@ fn used_by_a_route(allowed: Set<Fact>, version: Version, task: Task) -> Set<Fact
   Set.of(clicked).intersection(allowed)
 }
 
-// The searches keep rule 8 for every box, but may click any button. So to allow a change, this puts
-// a button beside the box that makes it, and that's visible whenever the box is.
+// The searches keep rule 8 for every box, but may click any button. So each of these changes gets a
+// made-up button, which is on its box's screen and is visible whenever the box is.
 fn with_buttons_for(changes: Set<Fact>, take version: Version) -> Version {
   for _, edit screen in version.screens {
     for box in screen.boxes {
