@@ -1,42 +1,83 @@
 # helpmaps
 
-Writes click-by-click help articles from maps of an application's screens. You describe each
-version once, and list tasks by the settings that they must leave behind. It finds a short route
-through each version, and writes one Markdown article for each task, which branches where the
-versions differ. When a vendor moves a menu, mend the map and run it again.
+When a vendor moves a menu, a service desk has dozens of help articles to fix. With helpmaps, you
+describe the screens of each version of an application once, in a *map*, and list each *task* by the
+settings that it must leave behind. The program finds a short route through each version, and writes
+one click-by-click article in Markdown for each task, which branches where the versions differ.
+After the next move, you mend the map and run it again.
 
-    stet build                                # builds the command as tmp/main
-    tmp/main show example out-of-office       # prints one article
-    tmp/main write example tmp/articles       # saves them all, and lists those that changed
-    tmp/main write example tmp/articles -n    # only lists those that would change
+## A first article
+Make a folder named tmp/desk, and save this map in it as 2024.map.
 
-The steps of that first article are:
+```
+version "Postbox 2024"
+screen "Inbox"
+  menu "Tools" opens "Options"
+screen "Options"
+  switch "Play sounds" sets sounds
+  button "Save" saves
+```
 
-    1. Follow the steps for your version.
-       - In **Postbox 2022**:
-         1. Above your messages, open the **Tools** menu.
-         2. Click **Options**.
-       - In **Postbox 2024** and **Postbox 2026**:
-         1. Click **Settings**.
-         2. Select the **Mail** tab.
-    2. Select the **Send automatic replies** checkbox.
-    3. Select the **Only to my contacts** checkbox.
-    4. Follow the steps for your version.
-       - In **Postbox 2022**:
-         1. Click **OK**.
-       - In **Postbox 2024** and **Postbox 2026**:
-         1. Click **Save**.
+The next version has a button in place of that menu. Save its map as 2026.map.
 
-It exits with 0 if all is well, 1 if some version has no steps for a task (it says why, and still
-writes the articles), 2 for a mistake in the input (nothing is written), and 3 if it couldn't write.
+```
+version "Postbox 2026"
+screen "Inbox"
+  button "Settings" opens "Settings"
+screen "Settings"
+  switch "Play sounds" sets sounds
+  button "Save" saves
+```
+
+Save this task beside them, as desk.tasks.
+
+```
+task quiet "Turn off sounds"
+  leave sounds off
+```
+
+Build the program, and ask it for the task's article.
+
+```
+stet build
+tmp/main show tmp/desk quiet
+```
+
+It prints this.
+
+```
+# Turn off sounds
+
+These steps are for **Postbox 2024** and **Postbox 2026**.
+
+Start on the **Inbox** screen. If a switch, checkbox or list is already as a step says, leave it and go on.
+
+1. Follow the steps for your version.
+   - In **Postbox 2024**:
+     1. Open the **Tools** menu.
+   - In **Postbox 2026**:
+     1. Click **Settings**.
+2. Turn off **Play sounds**.
+3. Click **Save**.
+```
+
+To save every task's article, run `tmp/main write tmp/desk tmp/articles`. That lists the ones that
+are new or changed, and with `-n` it only lists them. The folder example/ has a larger sample.
+
+The program exits with 0 if all is well. It exits with 1 if some version has no steps for a task,
+and then it says why and still writes the articles. It exits with 2 for a mistake in the input, when
+it writes nothing, and with 3 if it couldn't write.
+
+The next sections give the formats, and then the [traps for authors](#traps-for-authors). The last
+two say [what is proved and what is only tested](#what-is-proved-and-what-is-only-tested), and give
+the [limits of the search](#limits-of-the-search).
 
 ## Maps
-A folder holds one `.map` file for each version, and one or more `.tasks` files, all in UTF-8. See
-example/. Indenting is optional. A `#` starts a comment at the start of a line, or after a blank or
-a closing quote. Directly after a word, as in `tray#2`, it's a mistake. Labels go in double quotes,
-with `""` for a quote inside one. Settings, values and task ids are names that you make up, from
-a-z, 0-9, `-` and `_`. Give a setting the same name in every version, whatever its control is called
-there.
+A folder holds one `.map` file for each version, and one or more `.tasks` files, all in UTF-8.
+Indenting is optional. A `#` starts a comment at the start of a line, or after a blank or a closing
+quote. Directly after a word, as in `tray#2`, it's a mistake. Labels go in double quotes, with `""`
+for a quote inside one. Settings, values and task ids are names that you make up, from a-z, 0-9, `-`
+and `_`. Give a setting the same name in every version, whatever its control is called there.
 
     version "Postbox 2024"
     assume tips is on                     # true at the start for every reader
@@ -104,6 +145,8 @@ there.
       button "Abandon" discards opens "Options"
 
 ## Tasks
+A task gives the id and title of its article, and has a `leave` line for each setting that it must
+leave behind.
 
     task out-of-office "Tell your contacts that you're away"   # saved as out-of-office.md
       intro "An opening paragraph, in Markdown."
@@ -118,36 +161,10 @@ An intro is copied into the article, so it may have links, bold text and short c
 `<`, three backticks in a row or three tildes in a row, since those could hide the steps. Write
 `&lt;` for a less-than sign.
 
-If a route has to change some other setting to reveal a control, you get a note. To have it put
-back, add a `leave` line for it, and an `assume` line to any version that lacks that setting.
-
-A route has the fewest changes to other settings, and then the fewest steps, **up to 12 settings and
-48 switches in all, counting those that reveal controls.** That was measured on drawn trees of up to
-100 screens with Back buttons, where each switch is beside the one that it reveals. With 300 screens
-it's 10 settings and 40 switches, and where switches reveal controls on other screens it's 14
-switches in all. Other maps can do worse.
-
-| Screens | Settings | Switches in all | The map | Routes worse than the best |
-|-|-|-|-|-|
-| 25 or 100 | 12 | 48 | a tree | 0 of 100 each |
-| 300 | 10 | 40 | a tree | 0 of 100 |
-| 25 | 7 | 14 to 18 | with dialogs, shortcuts, second controls or switches on other screens | 0 of 100 each |
-| 25 | 7 | 16 | with second controls, and on every screen a shortcut that changes a setting | 23 of 100 |
-| 25 | 6 | 18 | with switches on other screens | 5 of 40 |
-| 25 | 20 | 40 | a tree | 40 of 100 |
-| 300 | 12 | 48 | a tree | 94 of 100 |
-
-Once a task has more than about a dozen switches, it gets a greedy search, and then a second search
-looks for a better route. Even if that gives up, the route needs each other setting that it changes:
-no route does the task while changing only the rest of them, or fewer. That comes first, so it may
-change one setting three times in place of two settings once each.
-
-**The limit on sparing settings.** That takes one more search for each such setting. A search gives
-up after 1,000 million units of work, which takes a few seconds and covers about 5 million partial
-routes at most. If one does, the route in hand stands, with its note, and the remaining settings are
-still tried. That can happen on a map that's built like a puzzle, or on one with hundreds of screens
-whose Back buttons change settings or wait for boxes, where a task of 100 settings can take a
-minute. So can one of 50, where some OK buttons wait for a password.
+A route relies on no setting that it hasn't made itself, unless the map assumes it. If it has to
+change some other setting to reveal a control, you get a note, which isn't in the article. The route
+doesn't put that setting back, since it can't know what the reader had. To have it put back, add a
+`leave` line for it, and an `assume` line to any version that lacks that setting.
 
 ## Text boxes
 See the task `mail-account` in example/.
@@ -184,7 +201,8 @@ one of the boxes that share a setting, so **give "Password" and "Confirm passwor
 - An article whose steps type tells readers to delete what's in a box first.
 
 ## Saying where a control is
-If a control is hard to find, put a `where` line directly after it, as example/postbox-2022.map does.
+If a control is hard to find, put a `where` line directly after it, as example/postbox-2022.map
+does.
 
     button "Settings" opens "General"
       where "At the top right"
@@ -219,83 +237,77 @@ boxes that share a setting, as above.
 - **A `where` text that begins like a list or a heading reshapes its step.** Write `2\. Server` and
   `\# of copies`, or the first becomes a nested item, and the second a heading without its `#`.
 
-## Known limits
-Both of these are rare, and the steps still do the task.
-- Two settings on a screen can stay out of the task's order, at no gain, where a control waits for a
-  setting on another screen and several steps would have to move at once.
-- Where a long task's route makes one setting several times, putting it in order can leave a step
-  that changes nothing, and two settings out of order. Take `when b is off` on one switch and
-  `when b is on` on another: the route may turn `b` on, and later turn it on again.
-
-## How far to trust it
+## What is proved and what is only tested
 All of this is about the application as the maps describe it. The proofs start once the files have
 been read.
 
-**Checked on every route, by a check that's proved right.** For a reader who takes every step,
-whatever their settings were, provided that they fit the map's `assume` lines:
-- Each step's control is on the screen that they're looking at, and is visible.
-- A route for ordinary staff never starts on, passes through or ends on an administrator's screen.
-- The task's settings end up as listed, and whatever it gives to type is typed.
-- A listed box gets only what the task says. An unlisted box is never emptied, and gets only the
-  words that it `asks` for.
-- A change in a dialog is saved by a control of that dialog, before the reader leaves it or the
-  steps end. Any other change is saved if its own screen has a control that `saves`. Finding which
-  screens have one is only tested.
-- No control that discards is used while a change is unsaved. Finding which controls discard,
-  including Cancel buttons, and refusing one that also `saves`, is only tested.
+**Every route is checked, and the check is proved right.** A route that failed it would stop the
+program before its article was written. For a reader who takes every step, and whose settings fit
+the map's `assume` lines:
+- Each step's control is visible, and ordinary staff are never on an administrator's screen.
+- The task's settings end up as listed, and its texts are typed. A listed box gets nothing else. An
+  unlisted box gets only what it `asks` for, and is never emptied.
+- A change in a dialog, or on a screen with a control that `saves`, is saved before the reader
+  leaves there, uses a control that discards or runs out of steps. Finding which screens save and
+  which controls discard is only tested.
 
-A route that failed this check would stop the program before its article was written.
+**These things are proved** of the article and the commands.
+- A reader is told just one of three things: that the steps are for their version, that there's
+  nothing to do, or that there are no steps. It's the last only if the task skips their version or
+  no route was found.
+- Following the numbered list gives them their version's checked route, word for word and in order.
+- A step shows its labels, and what to type, just as they were read. It begins with its control's
+  `where` text if there is one, though its backslashes may differ if it has a backtick or a square
+  bracket.
+- You get a note for each other setting that the steps leave changed, and a reason for each version
+  that has no route and isn't skipped. A reason that says a control or a box is missing is true.
+  Wording and printing these is only tested.
+- `show` prints only the article asked for, and neither it nor a dry run changes a file. A `write`
+  that finishes has sent every article to be saved, unaltered, and first listed each that it found
+  new or changed. Reading the old file, and saving to the right one, is only tested.
 
-**Proved of the article's text,** for a reader who knows only their version's name:
-- They're told just one of three things: that the steps are for them, that there's nothing to do, or
-  that there are no steps. It's the last only if the task skips their version or no route was found.
-- Following the numbered list gives them their own version's checked route, word for word and in
-  order. Just one passage in each branch names them, and the numbers and indents are right.
-- A step has its control's label in bold, and any option's, just as the map gives them.
-- A step that types ends with what to type and a full stop. Exact text is shown as code, character
-  for character. The words of an `ask` or `asks` are shown as plain text.
-- If a control has a `where` text, its step is that text, a comma, and the usual words with a small
-  first letter. No other step has one. The text is copied as it is, except that backslashes may
-  differ if it has a backtick or a square bracket.
-- The sentences on where to start give each version just one screen. That this is the map's first
-  screen, and that the sentences get into the article, is only tested.
+The proofs use our own account of Markdown, which no test compares with a real renderer. They leave
+out the title, the intro and the line for administrators. An intro or a `where` text is your own
+Markdown, so it could contradict the steps.
 
-A step's verb, such as "Turn on" rather than "Turn off", is only tested. These proofs also leave out
-the title, the intro and the line for administrators. An intro or a `where` text is your own
-Markdown, so it could contradict the steps, and it's only tested that it can't hide or garble them.
-The proofs use our own account of Markdown, which no test compares with a real renderer.
-
-**Also proved.**
-- You get a note for every other setting that an article's steps leave changed, and a reason for
-  each version that has no route and isn't skipped. If that reason is that no control makes a
-  setting, or that there's no box to type in, it's true. Wording and printing these is only tested.
-  They aren't in the article.
-- `show` prints no article but the one asked for.
-- A `write` that finishes has sent every task's article to be saved, unaltered. That it then gets
-  into the right file is only tested.
-- `write` lists an article that it finds new or changed before it saves it. Reading the old article
-  to compare it is only tested.
-- `show` and a dry run change no file.
-
-**Only tested, against a model that tries everything.** It draws small maps with every kind of
-control, with and without dialogs, controls that discard, boxes and `where` lines, and sets of
-versions that are unrelated or near copies, and follows the articles' text.
-- The files are read rightly, including which control a `where` line belongs to, and a step's verb,
-  such as "Turn on", is the right one.
-- Adding `where` lines changes neither a route nor the reason for having none. That includes maps
-  whose screens share most of their controls.
-- A route is found when there is one, and it's the best, within the limits under "Tasks". Tasks of
-  that size are compared with a formula for the best route in a tree. A longer task's route still
-  needs each other setting that it changes.
+**The rest is only tested.** Tests draw small maps with every kind of control, and follow the
+articles in a model that tries everything. That checks these things.
+- The files are read rightly, and an article has the right first screen and the right verbs, such as
+  "Turn on" rather than "Turn off".
+- A route is found when there is one. Within the limits below, it's the best, needs each other
+  setting that it changes, and makes a screen's settings in the task's order.
 - A reader who leaves out a switch, checkbox or list that's already right still does the task.
-- The other reasons for having no route are true, and a box that's named is in the way.
-- Settings on one screen are made in the task's order. In a tree of screens whose controls wait only
-  for their neighbors, that's compared with every order of the route's steps, and in other maps,
-  with every move of one setting's step. It falls short in the two known limits above.
+- The other reasons for having no route are true, and `where` lines change no route or reason.
 
-**Only tested, on a fixed sample.** A longer task may keep the greedy search's route, which may not
-be the best. The tests of that search fail if these figures grow, but other maps can do worse: trees
-like these have reached 1.38 times the best, and a task that puts back 30 other settings 1.62 times.
+Other tests check that faulty files are refused, that exact text arrives unchanged or is refused,
+and that versions which agree are merged. They check that no intro, title, label or `where` text can
+begin HTML or a code fence, and that no code or link runs on from a `where` text into its step. They
+also check the exit codes, and that a crash leaves each article whole.
+
+## Limits of the search
+The best route has the fewest changes to other settings, and then the fewest steps. An exact search
+finds it for a short task. Once a task has more than about a dozen switches, a greedy search finds a
+route, and then a guided search looks for a better one.
+
+**A task gets the best route up to 12 settings and 48 switches in all, counting those that reveal
+controls.** That was measured on drawn trees of up to 100 screens with Back buttons, where each
+switch is beside the one that it reveals, and the tests compare such trees with a formula. With 300
+screens it's 10 settings and 40 switches, and where switches reveal controls on other screens it's
+14 switches in all. Other maps can do worse.
+
+| Screens | Settings | Switches in all | The map | Routes worse than the best |
+|-|-|-|-|-|
+| 25 or 100 | 12 | 48 | a tree | 0 of 100 each |
+| 300 | 10 | 40 | a tree | 0 of 100 |
+| 25 | 7 | 14 to 18 | with dialogs, shortcuts, second controls or switches on other screens | 0 of 100 each |
+| 25 | 7 | 16 | with second controls, and on every screen a shortcut that changes a setting | 23 of 100 |
+| 25 | 6 | 18 | with switches on other screens | 5 of 40 |
+| 25 | 20 | 40 | a tree | 40 of 100 |
+| 300 | 12 | 48 | a tree | 94 of 100 |
+
+**A longer task may keep the greedy route.** The tests of that search use a fixed sample, and fail
+if these figures grow. Other maps can do worse: trees like these have reached 1.38 times the best,
+and a task that puts back 30 other settings 1.62 times.
 
 | Maps | Length of all routes | Worst route | Avoidable changes to other settings |
 |-|-|-|-|
@@ -304,9 +316,21 @@ like these have reached 1.38 times the best, and a task that puts back 30 other 
 
 Changes are counted in steps there, and against the best route, which may change different settings.
 
-**Only tested, in other ways.** That a faulty map is refused, such as one in which two controls on a
-screen would get the same words, or a dialog that nothing saves. That no intro, title, label or
-`where` text can begin HTML or a code fence. That exact text gets from its file to the article
-unchanged, or is refused, and that nothing earlier in its step leaves a span of code open. That no
-code or link runs on from a `where` text into its step, by our own account of CommonMark. That
-versions which agree are merged. The exit codes, and that a crash leaves each article whole.
+**Sparing other settings has a limit too.** A long task's route needs each other setting that it
+changes, which means that no route does the task while changing only the rest of them, or fewer.
+That comes first, so it may change one setting three times in place of two settings once each.
+
+Making sure of that takes one more greedy search for each such setting. A search gives up after
+1,000 million units of work, which takes a few seconds and covers about 5 million partial routes at
+most. If one does, the route in hand stands, with its note, and the remaining settings are still
+tried. That can happen on a map that's built like a puzzle, or on one with hundreds of screens whose
+Back buttons change settings or wait for boxes, where a task of 100 settings can take a minute. So
+can one of 50, where some OK buttons wait for a password.
+
+**Settings can be out of the task's order in two cases.** Both are rare, and the steps still do the
+task.
+- Two settings on a screen can stay out of the task's order, at no gain, where a control waits for a
+  setting on another screen and several steps would have to move at once.
+- Where a long task's route makes one setting several times, putting it in order can leave a step
+  that changes nothing, and two settings out of order. Take `when b is off` on one switch and
+  `when b is on` on another: the route may turn `b` on, and later turn it on again.
